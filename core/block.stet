@@ -1,0 +1,136 @@
+// A block is one cache line of a table: 60 cells, and the reference that their stamps count back
+// from. All of a key's cells are in one block, so a report or a query touches nothing else.
+
+import ./stamps
+import ./ticks { Tick }
+
+pub const cell_count = 60
+pub const cells_per_key = 4
+
+pub type Slot = Int where 0 <= it < cell_count
+pub type Slots = [Slot; cells_per_key]
+
+// Which end of its keys' histories a table keeps.
+pub type Side = first | last
+
+// A cell holds a stamp, or this if nothing has been written to it. No stamp is this large.
+const blank: u8 = 255
+
+pub type Block { reference: Tick, cells: [u8; cell_count] }
+  claim every cell in @cells { is_valid(cell, @reference) }
+
+pub fn Block.new() -> Block {
+  claim every side: Side, slot: Slot { result.cell_bound(side, slot) is none }
+
+  Block { reference: 0, cells: [blank; cell_count] }
+}
+
+// Writes a tick to some cells, and first advances the reference if the tick is later.
+pub fn Block.report(edit self, side: Side, slots: Slots, tick: Tick) {
+  claim every slot in slots { side.covers(@cell_bound(side, slot), tick) }
+  claim @covers(side, old self)
+
+  if tick > @reference { @advance(tick) }
+  stamp = stamps.pack(tick, @reference)
+  for i, slot in slots {
+    invariant @covers(side, old self) and stamp == stamps.pack(tick, @reference)
+    invariant every done in slots[..i] { side.covers(@cell_bound(side, done), tick) }
+
+    @write(side, slot, stamp)
+  }
+}
+
+inline fn Block.write(edit self, side: Side, slot: Slot, stamp: u8) {
+  proved require stamp != blank and stamps.is_valid(stamp, @reference)
+  claim @reference == old @reference and @covers(side, old self)
+  claim side.covers(@cell_bound(side, slot), side.bound(stamp, @reference))
+
+  proof outer_covers_both(side, @cells[slot], stamp, @reference)
+  @cells[slot] = side.outer(@cells[slot], stamp)
+}
+
+// Returns the tightest bound that any of these cells gives, or none if one of them is blank.
+pub fn Block.bound(self, side: Side, slots: Slots) -> Tick? {
+  claim every slot in slots { side.covers(@cell_bound(side, slot), result) }
+  claim any slot in slots { result == @cell_bound(side, slot) }
+
+  var tightest = try @cell_bound(side, slots[0])
+  for i in 1..cells_per_key {
+    bound = try @cell_bound(side, slots[i])
+    tightest = match side {
+      :first => max(tightest, bound)
+      :last => min(tightest, bound)
+    }
+  }
+
+  tightest
+}
+
+pub fn Block.cell_bound(self, side: Side, slot: Slot) -> Tick? {
+  side.bound(@cells[slot], @reference)
+}
+
+// Moves the reference forward, which coarsens the older stamps.
+fn Block.advance(edit self, to: Tick) {
+  proved require to >= @reference
+  claim @reference == to
+  claim @covers(:first, old self) and @covers(:last, old self)
+
+  for slot in 0..cell_count {
+    cell = @cells[slot]
+    @cells[slot] = if cell == blank { blank } else { stamps.repack(cell, @reference, to) }
+  }
+
+  @reference = to
+}
+
+// A stamp stands for a span of ticks, and the side says which end of it is safe to report.
+fn Side.bound(self, cell: u8, reference: Tick) -> Tick? {
+  proved require is_valid(cell, reference)
+
+  if cell == blank { return none }
+  match self {
+    :first => stamps.first_tick(cell, reference)
+    :last => stamps.last_tick(cell, reference)
+  }
+}
+
+// Returns whichever of two cells lies further toward this side.
+inline fn Side.outer(self, a: u8, b: u8) -> u8 {
+  if a == blank { return b }
+  if b == blank { return a }
+  match self {
+    :first => max(a, b)
+    :last => min(a, b)
+  }
+}
+
+fn is_valid(cell: u8, reference: Tick) -> Bool { cell == blank or stamps.is_valid(cell, reference) }
+
+// Whether a bound allows for a tick, or for all that another bound does. None allows for nothing.
+pub spec fn Side.covers(self, bound: Tick?, other: Tick?) -> Bool {
+  inner = other else return true
+  outer = bound else return false
+  match self {
+    :first => outer <= inner
+    :last => outer >= inner
+  }
+}
+
+// Whether each cell allows for all that the same cell of another block does.
+pub spec fn Block.covers(self, side: Side, other: Block) -> Bool {
+  every slot in 0..cell_count {
+    side.covers(@cell_bound(side, slot), other.cell_bound(side, slot))
+  }
+}
+
+proof fn outer_covers_both(side: Side, a: u8, b: u8, reference: Tick) {
+  require is_valid(a, reference), is_valid(b, reference)
+
+  spec outer = side.bound(side.outer(a, b), reference)
+  claim side.covers(outer, side.bound(a, reference))
+    and side.covers(outer, side.bound(b, reference))
+
+  if a < b < blank { stamps.larger_is_older(a, b, reference) }
+  if b < a < blank { stamps.larger_is_older(b, a, reference) }
+}

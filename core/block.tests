@@ -1,0 +1,44 @@
+fn block_with(side: Side, reports: [(Slots, Tick)]) -> Block {
+  var block = Block.new()
+  for (slots, tick) in reports { block.report(side, slots, tick) }
+  block
+}
+
+test "one blank cell shows that a key was never reported" {
+  side = each(Side.all)
+  block = block_with(side, [([0, 1, 2, 3], 100)])
+  expect block.bound(side, [0, 1, 2, 3]) == 100
+  expect block.bound(side, [0, 1, 2, 59]) is none
+}
+
+test "a key's bound is exact until all of its cells are shared" {
+  expect block_with(:last, [([0, 1, 2, 3], 100), ([0, 1, 2, 4], 105)]).bound(:last, [0, 1, 2, 3])
+    == 100
+  expect block_with(:last, [([0, 1, 2, 3], 100), ([3, 2, 1, 0], 105)]).bound(:last, [0, 1, 2, 3])
+    == 105
+  expect block_with(:first, [([0, 1, 2, 3], 100), ([0, 1, 2, 4], 95)]).bound(:first, [0, 1, 2, 3])
+    == 100
+  expect block_with(:first, [([0, 1, 2, 3], 100), ([3, 2, 1, 0], 95)]).bound(:first, [0, 1, 2, 3])
+    == 95
+}
+
+test "a later report widens an old tick toward the safe side" {
+  reports: List<(Slots, Tick)> = [([0, 1, 2, 3], 100), ([4, 5, 6, 7], 1000)]
+  expect block_with(:first, reports).bound(:first, [0, 1, 2, 3]) == 64
+  expect block_with(:last, reports).bound(:last, [0, 1, 2, 3]) == 127
+}
+
+test "each cell is its exact tick, packed just once" (side: Side, reports: List<(Slots, Tick)>) {
+  block = block_with(side, reports)
+  expect block.reference == (reports.map(((_, tick)) => tick).max() else 0)
+
+  for slot in 0..cell_count {
+    written = reports.filter(((slots, _)) => slots.has(slot)).map(((_, tick)) => tick)
+    exact = match side {
+      :first => written.min()
+      :last => written.max()
+    }
+
+    expect block.cells[slot] == (exact.map(tick => stamps.pack(tick, block.reference)) else blank)
+  }
+}
