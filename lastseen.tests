@@ -1,0 +1,45 @@
+const day = 24h
+const start = Moment.from_seconds(1_767_225_600)  // The start of 2026
+
+test "a recent key is bounded to five minutes, whatever order its reports came in" {
+  var seen = LastSeen.new(1024)
+  for minutes in [7, 21, 2] { seen.report("heron", start + 1m * minutes) }
+  expect seen.latest("heron") == start + 25m - 1us
+  expect seen.is_idle_since("heron", start + 25m)
+  expect not seen.is_idle_since("heron", start + 21m)
+}
+
+test "a key that was never reported is idle" {
+  var seen = LastSeen.new(1024)
+  seen.report("heron", start)
+  expect seen.latest("otter") is none and seen.is_idle_since("otter", start - 1000 * day)
+}
+
+test "a key isn't idle since the very moment that it was seen" (key: List<u8>, at: Moment) {
+  var seen = LastSeen.new(64)
+  seen.report(key, at)
+  expect not seen.is_idle_since(key, at)
+}
+
+test "an idle key comes to look idle, while its neighbor stays busy" {
+  var seen = LastSeen.new(64)
+  seen.report("heron", start)
+  for step in 0..=180 * 24 * 12 { seen.report("otter", start + 5m * step) }
+  expect seen.is_idle_since("heron", start + 15 * day)
+  expect not seen.is_idle_since("heron", start)
+  expect seen.latest("otter") == start + 180 * day + 5m - 1us
+}
+
+test "a report from a broken clock only blurs the keys in its own block" {
+  var seen = LastSeen.new(64 * 1000)
+  for id in 0..1000 { seen.report("key {id}", start) }
+  seen.report("broken", start + 8000 * 365 * day)
+
+  ids = List.filled_by(1000, id => id)
+  expect ids.all(id => not seen.is_idle_since("key {id}", start))
+  expect ids.count(id => not seen.is_idle_since("key {id}", start + 5m)) <= 5
+}
+
+test "the size is rounded down to whole blocks" {
+  expect LastSeen.new(64).size_in_bytes() == 64 and LastSeen.new(1000).size_in_bytes() == 960
+}
