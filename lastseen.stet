@@ -1,7 +1,7 @@
 // Fixed-size tables that bound when any key was seen, without storing the keys.
 //
 // Keys share cells, and older times are kept more coarsely, so an answer may be loose. It's only
-// ever loose in the safe direction: a key can look busier than it was, but never more idle.
+// ever loose in the safe direction: a key's history can look longer than it was, never shorter.
 
 pub module
 
@@ -44,6 +44,31 @@ pub fn LastSeen.is_idle_since(self, key: [u8], since: Moment) -> Bool {
   latest < since
 }
 
+// Bounds when each key was first seen.
+pub type FirstSeen { table: Table } where table.side == :first
+
+// Allow about 8 bytes for each key that was seen before the moment you'll ask about. The seed
+// chooses which keys share cells.
+pub fn FirstSeen.new(size_in_bytes: ByteCount, seed: u64 = 0) -> FirstSeen {
+  claim size_in_bytes - 64 < result.size_in_bytes() <= size_in_bytes
+  claim every key: [u8] { result.earliest(key) is none }
+
+  FirstSeen { table: Table.new(:first, size_in_bytes, seed) }
+}
+
+pub fn FirstSeen.size_in_bytes(self) -> Int { @table.size_in_bytes() }
+
+// Records that a key was seen. Reports can come in any order, and repeating one changes nothing.
+pub fn FirstSeen.report(edit self, key: [u8], at: Moment) {
+  claim @allows(key, at)
+  claim @keeps(old self)
+
+  @table.report(key, at)
+}
+
+// Returns the earliest that a key could have been seen, or none if it certainly never was.
+pub fn FirstSeen.earliest(self, key: [u8]) -> Moment? { ticks.start_of(try @table.bound(key)) }
+
 // Whether the last time given for a key is no earlier than `at`.
 pub spec fn LastSeen.allows(self, key: [u8], at: Moment) -> Bool {
   @latest(key) is some(latest) and at <= latest
@@ -51,6 +76,18 @@ pub spec fn LastSeen.allows(self, key: [u8], at: Moment) -> Bool {
 
 // Whether a table is the same size as another, and allows every sighting that it does.
 pub spec fn LastSeen.keeps(self, other: LastSeen) -> Bool {
+  @size_in_bytes() == other.size_in_bytes() and every key: [u8], at: Moment {
+    if other.allows(key, at) { @allows(key, at) }
+  }
+}
+
+// Whether the first time given for a key is no later than `at`.
+pub spec fn FirstSeen.allows(self, key: [u8], at: Moment) -> Bool {
+  @earliest(key) is some(earliest) and earliest <= at
+}
+
+// Whether a table is the same size as another, and allows every sighting that it does.
+pub spec fn FirstSeen.keeps(self, other: FirstSeen) -> Bool {
   @size_in_bytes() == other.size_in_bytes() and every key: [u8], at: Moment {
     if other.allows(key, at) { @allows(key, at) }
   }

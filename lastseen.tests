@@ -43,3 +43,30 @@ test "a report from a broken clock only blurs the keys in its own block" {
 test "the size is rounded down to whole blocks" {
   expect LastSeen.new(64).size_in_bytes() == 64 and LastSeen.new(1000).size_in_bytes() == 960
 }
+
+test "a key's first time moves back when an older report arrives late" {
+  var seen = FirstSeen.new(1024)
+  expect seen.earliest("heron") is none
+
+  for minutes in [21, 7, 33] { seen.report("heron", start + 1m * minutes) }
+  expect seen.earliest("heron") == start + 5m
+  expect seen.earliest("otter") is none
+}
+
+test "a first time doesn't creep back while its key stays busy" {
+  var seen = FirstSeen.new(64)
+  for step in 0..=180 * 24 * 12 { seen.report("heron", start + 5m * step) }
+  expect seen.earliest("heron") is some(first) and start - 15 * day < first <= start
+}
+
+test "one block can hold both ends of time" {
+  dawn = Moment.checked_from_micros(-(1 << 59)) else panic("it's in range")
+  dusk = Moment.checked_from_micros(1 << 59) else panic("it's in range")
+  var first = FirstSeen.new(64), last = LastSeen.new(64)
+  for at in each([dawn, dusk], [dusk, dawn]) {
+    first.report("", at)
+    last.report("", at)
+  }
+
+  expect first.earliest("") == dawn and last.latest("") == dusk
+}

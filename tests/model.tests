@@ -1,0 +1,82 @@
+// Compares the tables with a plain list of every report, using only what a user can call.
+
+import lastseen { FirstSeen, LastSeen }
+import random
+
+const day = 24h
+const start = Moment.from_seconds(1_767_225_600)  // The start of 2026
+
+data Sighting { key: Text, at: Moment }
+
+// Returns reports in no order, from 50 keys. The seed also chooses how far apart they are, from
+// microseconds to millennia.
+fn sightings(seed: u64, count: Size) -> List<Sighting> {
+  var rng = random.new(seed), all = List<Sighting>()
+  spread = 1 << rng.below(58)
+  for _ in 0..count {
+    offset = 1us * (rng.below(2 * spread) - spread)
+    all.push(Sighting { key: "key {rng.below(50)}", at: start + offset })
+  }
+
+  all
+}
+
+fn tables_of(reports: [Sighting], size: lastseen.ByteCount) -> (FirstSeen, LastSeen) {
+  var first = FirstSeen.new(size), last = LastSeen.new(size)
+  for report in reports {
+    first.report(report.key, report.at)
+    last.report(report.key, report.at)
+  }
+
+  (first, last)
+}
+
+test "every report lies between its key's bounds, however full the table" (seed: u64, count: u8) {
+  reports = sightings(seed, count)
+  (first, last) = tables_of(reports, 128)
+  for report in reports {
+    expect first.earliest(report.key) is some(earliest) and earliest <= report.at
+    expect last.latest(report.key) is some(latest) and latest >= report.at
+    expect not last.is_idle_since(report.key, report.at)
+  }
+}
+
+test "with room to spare, a bound is within five minutes and a seventh of its age" (seed: u64) {
+  reports = sightings(seed, 20)
+  (first, last) = tables_of(reports, 64 * 128)
+  newest = reports.map(report => report.at).max() else panic("there are reports")
+
+  for report in reports {
+    times = reports.filter(other => other.key == report.key).map(other => other.at)
+    slack = 5m + (newest - report.at + 5m) / 7
+    if times.min() == report.at {
+      expect first.earliest(report.key) is some(earliest) and report.at - earliest < slack
+    }
+
+    if times.max() == report.at {
+      expect last.latest(report.key) is some(latest) and latest - report.at < slack
+    }
+  }
+}
+
+test "neither the order of reports nor repeating them changes a table" (seed: u64, count: u8) {
+  reports = sightings(seed, count)
+  in_order = reports.sorted_by(report => report.at)
+  expect tables_of(reports, 128) == tables_of(in_order, 128)
+  expect tables_of(reports, 128) == tables_of(in_order.reversed() + reports, 128)
+}
+
+// These are the rates that README.md gives.
+test "few idle keys are hidden by the active keys that share their cells" {
+  (bytes_per_key, low, high) = each((4, 1800, 2200), (8, 350, 500), (16, 40, 100))
+  var seen = LastSeen.new(5000 * bytes_per_key)
+  for id in 0..10_000 { seen.report("idle {id}", start) }
+  for id in 0..5000 { seen.report("active {id}", start + 365 * day) }
+
+  var hidden = 0
+  for id in 0..10_000 {
+    hidden += Int(not seen.is_idle_since("idle {id}", start + 180 * day))
+  }
+
+  expect low <= hidden <= high
+}
