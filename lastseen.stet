@@ -11,13 +11,16 @@ import ./core/ticks
 // How much memory a table may use. It's rounded down to a multiple of 64, which is the least.
 pub type ByteCount = table.ByteCount
 
+// Why two tables can't be merged: `:different_sizes` or `:different_seeds`.
+pub type Mismatch = table.Mismatch
+
 // Bounds when each key was last seen.
 pub type LastSeen { table: Table } where table.side == :last
 
 // Allow about 8 bytes for each key that's active in the period you'll ask about. The seed chooses
 // which keys share cells.
 pub fn LastSeen.new(size_in_bytes: ByteCount, seed: u64 = 0) -> LastSeen {
-  claim size_in_bytes - 64 < result.size_in_bytes() <= size_in_bytes
+  claim size_in_bytes - 64 < result.size_in_bytes() <= size_in_bytes and result.seed() == seed
   claim every key: [u8] { result.latest(key) is none }
 
   LastSeen { table: Table.new(:last, size_in_bytes, seed) }
@@ -25,12 +28,22 @@ pub fn LastSeen.new(size_in_bytes: ByteCount, seed: u64 = 0) -> LastSeen {
 
 pub fn LastSeen.size_in_bytes(self) -> Int { @table.size_in_bytes() }
 
+pub fn LastSeen.seed(self) -> u64 { @table.seed }
+
 // Records that a key was seen. Reports can come in any order, and repeating one changes nothing.
 pub fn LastSeen.report(edit self, key: [u8], at: Moment) {
   claim @allows(key, at)
   claim @keeps(old self)
 
   @table.report(key, at)
+}
+
+// Adds another table's reports to this one, as if they'd been made here.
+pub fn LastSeen.merge(edit self, other: LastSeen) fails Mismatch {
+  claim succeeds == (old @size_in_bytes() == other.size_in_bytes() and old @seed() == other.seed())
+  claim if succeeds { @keeps(old self) and @keeps(other) } else { identical(self, old self) }
+
+  @table.merge(other.table)
 }
 
 // Returns the latest that a key could have been seen, or none if it certainly never was.
@@ -50,7 +63,7 @@ pub type FirstSeen { table: Table } where table.side == :first
 // Allow about 8 bytes for each key that was seen before the moment you'll ask about. The seed
 // chooses which keys share cells.
 pub fn FirstSeen.new(size_in_bytes: ByteCount, seed: u64 = 0) -> FirstSeen {
-  claim size_in_bytes - 64 < result.size_in_bytes() <= size_in_bytes
+  claim size_in_bytes - 64 < result.size_in_bytes() <= size_in_bytes and result.seed() == seed
   claim every key: [u8] { result.earliest(key) is none }
 
   FirstSeen { table: Table.new(:first, size_in_bytes, seed) }
@@ -58,12 +71,22 @@ pub fn FirstSeen.new(size_in_bytes: ByteCount, seed: u64 = 0) -> FirstSeen {
 
 pub fn FirstSeen.size_in_bytes(self) -> Int { @table.size_in_bytes() }
 
+pub fn FirstSeen.seed(self) -> u64 { @table.seed }
+
 // Records that a key was seen. Reports can come in any order, and repeating one changes nothing.
 pub fn FirstSeen.report(edit self, key: [u8], at: Moment) {
   claim @allows(key, at)
   claim @keeps(old self)
 
   @table.report(key, at)
+}
+
+// Adds another table's reports to this one, as if they'd been made here.
+pub fn FirstSeen.merge(edit self, other: FirstSeen) fails Mismatch {
+  claim succeeds == (old @size_in_bytes() == other.size_in_bytes() and old @seed() == other.seed())
+  claim if succeeds { @keeps(old self) and @keeps(other) } else { identical(self, old self) }
+
+  @table.merge(other.table)
 }
 
 // Returns the earliest that a key could have been seen, or none if it certainly never was.
@@ -74,7 +97,7 @@ pub spec fn LastSeen.allows(self, key: [u8], at: Moment) -> Bool {
   @latest(key) is some(latest) and at <= latest
 }
 
-// Whether a table is the same size as another, and allows every sighting that it does.
+// Whether a table has another's size and seed, and allows every sighting that it does.
 pub spec fn LastSeen.keeps(self, other: LastSeen) -> Bool {
   @size_in_bytes() == other.size_in_bytes() and every key: [u8], at: Moment {
     if other.allows(key, at) { @allows(key, at) }
@@ -86,7 +109,7 @@ pub spec fn FirstSeen.allows(self, key: [u8], at: Moment) -> Bool {
   @earliest(key) is some(earliest) and earliest <= at
 }
 
-// Whether a table is the same size as another, and allows every sighting that it does.
+// Whether a table has another's size and seed, and allows every sighting that it does.
 pub spec fn FirstSeen.keeps(self, other: FirstSeen) -> Bool {
   @size_in_bytes() == other.size_in_bytes() and every key: [u8], at: Moment {
     if other.allows(key, at) { @allows(key, at) }

@@ -70,3 +70,21 @@ test "one block can hold both ends of time" {
 
   expect first.earliest("") == dawn and last.latest("") == dusk
 }
+
+test "a merge keeps what either table saw" {
+  var east = LastSeen.new(64), west = LastSeen.new(64)
+  east.report("heron", start)
+  west.report("heron", start + 10m)
+  west.report("otter", start - 10m)
+  east.merge(west)
+  expect east.latest("heron") == start + 15m - 1us and east.latest("otter") == start - 5m - 1us
+}
+
+test "tables that are laid out differently aren't merged" {
+  var seen = FirstSeen.new(128), larger = FirstSeen.new(192), reseeded = FirstSeen.new(128, seed: 1)
+  larger.report("heron", start)
+  reseeded.report("heron", start)
+  expect seen.merge(larger) fails :different_sizes
+  expect seen.merge(reseeded) fails :different_seeds
+  expect seen == FirstSeen.new(128)
+}

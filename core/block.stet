@@ -40,13 +40,30 @@ pub fn Block.report(edit self, side: Side, slots: Slots, tick: Tick) {
   }
 }
 
-inline fn Block.write(edit self, side: Side, slot: Slot, stamp: u8) {
-  proved require stamp != blank and stamps.is_valid(stamp, @reference)
+inline fn Block.write(edit self, side: Side, slot: Slot, cell: u8) {
+  proved require is_valid(cell, @reference)
   claim @reference == old @reference and @covers(side, old self)
-  claim side.covers(@cell_bound(side, slot), side.bound(stamp, @reference))
+  claim side.covers(@cell_bound(side, slot), side.bound(cell, @reference))
 
-  proof outer_covers_both(side, @cells[slot], stamp, @reference)
-  @cells[slot] = side.outer(@cells[slot], stamp)
+  proof outer_covers_both(side, @cells[slot], cell, @reference)
+  @cells[slot] = side.outer(@cells[slot], cell)
+}
+
+// Adds all that another block knows, at the later of their two references.
+pub fn Block.merge(edit self, side: Side, other: Block) {
+  claim @covers(side, old self) and @covers(side, other)
+
+  var aligned = other
+  if @reference < aligned.reference { @advance(aligned.reference) }
+  if aligned.reference < @reference { aligned.advance(@reference) }
+  for slot in 0..cell_count {
+    invariant @reference == aligned.reference and @covers(side, old self)
+    invariant every done in 0..slot {
+      side.covers(@cell_bound(side, done), aligned.cell_bound(side, done))
+    }
+
+    @write(side, slot, aligned.cells[slot])
+  }
 }
 
 // Returns the tightest bound that any of these cells gives, or none if one of them is blank.

@@ -15,6 +15,18 @@ pub type ByteCount = Size where it >= block_bytes
 pub type Table { pub readonly side: Side, pub readonly seed: u64, blocks: List<Block> }
   where blocks.size > 0
 
+// Why two tables can't be merged. Either way, a key's cells aren't in the same place in both.
+pub type Mismatch = different_sizes | different_seeds
+
+pub Mismatch is Shown {
+  fn text(self) -> Text {
+    match self {
+      :different_sizes => "tables of different sizes can't be merged"
+      :different_seeds => "tables with different seeds can't be merged"
+    }
+  }
+}
+
 // Where a key's cells are.
 data Place { index: Size, slots: Slots }
 
@@ -34,6 +46,22 @@ pub fn Table.report(edit self, key: [u8], at: Moment) {
 
   place = place_of(key, @seed, @blocks.size)
   @blocks[place.index].report(@side, place.slots, ticks.containing(at))
+}
+
+pub fn Table.merge(edit self, other: Table) fails Mismatch {
+  proved require @side == other.side
+  claim succeeds == (old @size_in_bytes() == other.size_in_bytes() and old @seed == other.seed)
+  claim if succeeds { @covers(old self) and @covers(other) } else { identical(self, old self) }
+
+  if @blocks.size != other.blocks.size { fail :different_sizes }
+  if @seed != other.seed { fail :different_seeds }
+  for index, theirs in other.blocks {
+    invariant @blocks.size == other.blocks.size
+    invariant every i in 0..@blocks.size { @blocks[i].covers(@side, old @blocks[i]) }
+    invariant every i in 0..index { @blocks[i].covers(@side, other.blocks[i]) }
+
+    @blocks[index].merge(@side, theirs)
+  }
 }
 
 // Returns the furthest tick toward the table's side at which the key could have been reported.

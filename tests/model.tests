@@ -66,6 +66,18 @@ test "neither the order of reports nor repeating them changes a table" (seed: u6
   expect tables_of(reports, 128) == tables_of(in_order.reversed() + reports, 128)
 }
 
+test "merged tables equal one that had all of their reports" (seed: u64, a: u8, b: u8) {
+  // Their reports have different spreads, so the tables have different references.
+  ours = sightings(seed, a)
+  theirs = sightings(~seed, b)
+
+  var (first, last) = tables_of(ours, 256)
+  (their_first, their_last) = tables_of(theirs, 256)
+  first.merge(their_first)
+  last.merge(their_last)
+  expect (first, last) == tables_of(ours + theirs, 256)
+}
+
 // These are the rates that README.md gives.
 test "few idle keys are hidden by the active keys that share their cells" {
   (bytes_per_key, low, high) = each((4, 1800, 2200), (8, 350, 500), (16, 40, 100))
