@@ -11,6 +11,9 @@ import ./core/ticks
 // How much memory a table may use. It's rounded down to a multiple of 64, which is the least.
 pub type ByteCount = table.ByteCount
 
+// One sighting in a batch, written as `Report { key, at }`. It borrows its key.
+pub type Report = table.Report
+
 // Why two tables can't be merged: `:different_sizes` or `:different_seeds`.
 pub type Mismatch = table.Mismatch
 
@@ -36,6 +39,14 @@ pub fn LastSeen.report(edit self, key: [u8], at: Moment) {
   claim @keeps(old self)
 
   @table.report(key, at)
+}
+
+// Does what calling `report` on each would, and is faster on a table that doesn't fit in the cache.
+pub fn LastSeen.report_all(edit self, reports: [Report]) {
+  claim every report in reports { @allows(report.key, report.at) }
+  claim @keeps(old self)
+
+  @table.report_all(reports)
 }
 
 // Adds another table's reports to this one, as if they'd been made here.
@@ -79,6 +90,14 @@ pub fn FirstSeen.report(edit self, key: [u8], at: Moment) {
   claim @keeps(old self)
 
   @table.report(key, at)
+}
+
+// Does what calling `report` on each would, and is faster on a table that doesn't fit in the cache.
+pub fn FirstSeen.report_all(edit self, reports: [Report]) {
+  claim every report in reports { @allows(report.key, report.at) }
+  claim @keeps(old self)
+
+  @table.report_all(reports)
 }
 
 // Adds another table's reports to this one, as if they'd been made here.

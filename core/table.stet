@@ -10,10 +10,15 @@ const block_bytes = 64
 // Each of a key's cells is in a different lane of its block, so no two of them are the same.
 const lane_size = cell_count / cells_per_key
 
+// How many reports ahead a batch asks for a block, so that it's in the cache when its turn comes.
+const lookahead = 12
+
 pub type ByteCount = Size where it >= block_bytes
 
 pub type Table { pub readonly side: Side, pub readonly seed: u64, blocks: List<Block> }
   where blocks.size > 0
+
+pub data Report { key: [u8], at: Moment }
 
 // Why two tables can't be merged. Either way, a key's cells aren't in the same place in both.
 pub type Mismatch = different_sizes | different_seeds
@@ -26,9 +31,6 @@ pub Mismatch is Shown {
     }
   }
 }
-
-// Where a key's cells are.
-data Place { index: Size, slots: Slots }
 
 pub fn Table.new(side: Side, size: ByteCount, seed: u64) -> Table {
   claim result.side == side and result.seed == seed
@@ -44,8 +46,33 @@ pub fn Table.report(edit self, key: [u8], at: Moment) {
   claim @side.covers(@bound(key), ticks.containing(at))
   claim @covers(old self)
 
-  place = place_of(key, @seed, @blocks.size)
-  @blocks[place.index].report(@side, place.slots, ticks.containing(at))
+  @report_hash(hash_of(key, @seed), at)
+}
+
+pub fn Table.report_all(edit self, reports: [Report]) {
+  claim every report in reports {
+    @side.covers(@bound(report.key), ticks.containing(report.at))
+  }
+
+  claim @covers(old self)
+
+  hashes = reports.map(report => hash_of(report.key, @seed))
+  for i, report in reports {
+    invariant @covers(old self)
+    invariant every done in reports[..i] {
+      @side.covers(@bound(done.key), ticks.containing(done.at))
+    }
+
+    if hashes.get(i + lookahead) is some(hash) { @blocks.prefetch(index_of(hash, @blocks.size)) }
+    @report_hash(hashes[i], report.at)
+  }
+}
+
+fn Table.report_hash(edit self, hash: u64, at: Moment) {
+  claim @side.covers(@bound_of_hash(hash), ticks.containing(at))
+  claim @covers(old self)
+
+  @blocks[index_of(hash, @blocks.size)].report(@side, slots_of(hash), ticks.containing(at))
 }
 
 pub fn Table.merge(edit self, other: Table) fails Mismatch {
@@ -65,26 +92,32 @@ pub fn Table.merge(edit self, other: Table) fails Mismatch {
 }
 
 // Returns the furthest tick toward the table's side at which the key could have been reported.
-pub fn Table.bound(self, key: [u8]) -> Tick? {
-  place = place_of(key, @seed, @blocks.size)
-  @blocks[place.index].bound(@side, place.slots)
+pub fn Table.bound(self, key: [u8]) -> Tick? { @bound_of_hash(hash_of(key, @seed)) }
+
+fn Table.bound_of_hash(self, hash: u64) -> Tick? {
+  @blocks[index_of(hash, @blocks.size)].bound(@side, slots_of(hash))
 }
 
-fn place_of(key: [u8], seed: u64, block_count: Size) -> Place {
+fn hash_of(key: [u8], seed: u64) -> u64 { xxh.xxh64(key, seed) }
+
+fn index_of(hash: u64, block_count: Size) -> Size {
   proved require block_count > 0
-  claim result.index < block_count
+  claim result < block_count
 
-  hash = xxh.xxh64(key, seed)
+  Int(hash.mul_high(u64(block_count)))
+}
 
-  // The keys in a block share the top of their hash, so it's mixed again to choose the slots.
+fn slots_of(hash: u64) -> Slots {
+  // The keys in a block share the top of their hash, so it's mixed again.
   mixed = splitmix.mix(hash)
+
   var slots: Slots = [0; cells_per_key]
   for lane in 0..cells_per_key {
     fraction = Int(u16.wrap(mixed >> (16 * lane)))
     slots[lane] = lane * lane_size + ((fraction * lane_size) >> 16)
   }
 
-  Place { index: Int(hash.mul_high(u64(block_count))), slots }
+  slots
 }
 
 // Whether a table is laid out like another, and allows for all that it does, for every key.

@@ -1,6 +1,6 @@
 // Compares the tables with a plain list of every report, using only what a user can call.
 
-import lastseen { FirstSeen, LastSeen }
+import lastseen { FirstSeen, LastSeen, Report }
 import random
 
 const day = 24h
@@ -64,6 +64,16 @@ test "neither the order of reports nor repeating them changes a table" (seed: u6
   in_order = reports.sorted_by(report => report.at)
   expect tables_of(reports, 128) == tables_of(in_order, 128)
   expect tables_of(reports, 128) == tables_of(in_order.reversed() + reports, 128)
+}
+
+test "a batch does what its reports would do one at a time" (seed: u64, count: u8) {
+  reports = sightings(seed, count)
+  batch = reports.map(report => Report { key: report.key, at: report.at })
+
+  var first = FirstSeen.new(256), last = LastSeen.new(256)
+  first.report_all(batch)
+  last.report_all(batch)
+  expect (first, last) == tables_of(reports, 256)
 }
 
 test "merged tables equal one that had all of their reports" (seed: u64, a: u8, b: u8) {

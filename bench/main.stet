@@ -1,0 +1,83 @@
+// Reports some number of keys over five years, and then checks and times a query for every one.
+// It exits with 1 if any answer is unsafe, or if too few idle keys are found.
+
+import lastseen { FirstSeen, LastSeen, Report }
+
+const day = 24h
+const start = Moment.from_seconds(1_609_459_200)  // The start of 2021
+const period = 5 * 365 * day
+
+// A tenth of the keys are seen after this, and each table has 8 bytes for each of those.
+const cutoff = start + period - period / 10
+
+const batch_size = 1000
+
+type KeyCount = Int where batch_size <= it and it % batch_size == 0
+
+// Keys are seen in the order of their ids. That's the slowest case, since nearly every report then
+// advances its block's reference.
+fn time_of(id: Int, count: KeyCount) -> Moment { start + period / count * id }
+
+fn key_of(id: Int) -> [u8; 8] { u64(id).le_bytes() }
+
+fn timed(label: Str, count: KeyCount, work: fn()) {
+  began = Clock.monotonic()
+  work()
+  taken = Clock.monotonic() - began
+  Console.print("{label}: {taken}, or {taken.micros() * 1000 / count} ns a key")
+}
+
+fn main() -> u8 {
+  [argument] = Env.args() else return usage()
+  number = argument.to_int() else return usage()
+  count = KeyCount.of(number) else return usage()
+
+  size = count / 10 * 8
+  var last = LastSeen.new(size), first = FirstSeen.new(size)
+  Console.print("{count.with_commas()} keys, in tables of {size.with_commas()} bytes")
+
+  timed("report_all", count, () => {
+    for base in 0..count by batch_size {
+      keys = List.filled_by(batch_size, i => key_of(base + i))
+      last.report_all(List.filled_by(batch_size, i => {
+        Report { key: keys[i], at: time_of(base + i, count) }
+      }))
+    }
+  })
+
+  timed("report", count, () => {
+    for id in 0..count { first.report(key_of(id), time_of(id, count)) }
+  })
+
+  var unsafe = 0, idle = 0, found = 0
+  timed("latest", count, () => {
+    for id in 0..count {
+      at = time_of(id, count)
+      latest = last.latest(key_of(id))
+      if not (latest is some(bound) and bound >= at) { unsafe += 1 }
+      idle += Int(at < cutoff)
+      found += Int(latest is some(bound) and bound < cutoff)
+    }
+  })
+
+  timed("earliest", count, () => {
+    for id in 0..count {
+      if not (first.earliest(key_of(id)) is some(bound) and bound <= time_of(id, count)) {
+        unsafe += 1
+      }
+    }
+  })
+
+  var merged = LastSeen.new(size)
+  timed("merge", count, () => merged.merge(last) catch e { panic("{e}") })
+
+  Console.print(
+    "{unsafe} unsafe answers, and {found.with_commas()} of {idle.with_commas()} idle keys found"
+  )
+  if unsafe == 0 and found * 100 >= idle * 93 and merged == last { 0 } else { 1 }
+}
+
+fn usage() -> u8 {
+  Log.line("give the number of keys, as a multiple of {batch_size}")
+  2
+}
