@@ -71,24 +71,33 @@ pub fn Block.bound(self, side: Side, slots: Slots) -> Tick? {
   claim every slot in slots { side.covers(@cell_bound(side, slot), result) }
   claim any slot in slots { result == @cell_bound(side, slot) }
 
-  var tightest = try @cell_bound(side, slots[0])
-  for i in 1..cells_per_key {
-    bound = try @cell_bound(side, slots[i])
-    tightest = match side {
-      :first => max(tightest, bound)
-      :last => min(tightest, bound)
-    }
+  // This has no branch on a cell's age, so the processor can overlap one query with the next.
+  var newest = @cells[slots[0]], oldest = newest
+  for i, slot in slots {
+    invariant every done in slots[..i] { newest <= @cells[done] <= oldest }
+
+    newest = min(newest, @cells[slot])
+    oldest = max(oldest, @cells[slot])
   }
 
-  tightest
+  if oldest == blank { return none }
+  tightest = if side is :first { newest } else { oldest }
+  prove every slot in slots {
+    side.covers(@cell_bound(side, slot), side.bound(tightest, @reference))
+  } by {
+    outer_covers_both(side, @cells[slot], tightest, @reference)
+  }
+
+  side.bound(tightest, @reference)
 }
 
 pub fn Block.cell_bound(self, side: Side, slot: Slot) -> Tick? {
   side.bound(@cells[slot], @reference)
 }
 
-// Moves the reference forward, which coarsens the older stamps.
-fn Block.advance(edit self, to: Tick) {
+// Moves the reference forward, which coarsens the older stamps. In a large table, most reports do
+// this.
+simd fn Block.advance(edit self, to: Tick) {
   proved require to >= @reference
   claim @reference == to
   claim @covers(:first, old self) and @covers(:last, old self)

@@ -5,6 +5,9 @@
 // 2^level ticks always starts at a multiple of 2^level, wherever the reference is. So when the
 // reference advances, spans only ever join, and repacking a stamp many times loses no more than
 // packing its tick once would. Rounding the age itself would add a new error at every advance.
+//
+// Repacking uses wrapping operators only because a guard would keep a block's loop from being
+// vectorized. The claims are proved of the code as it's written, wrapping included.
 
 part stamp_proofs
 
@@ -19,9 +22,9 @@ pub inline fn pack(tick: Tick, reference: Tick) -> Stamp {
   claim is_valid(result, reference)
   claim first_tick(result, reference) <= tick <= last_tick(result, reference)
 
-  level = ((reference - tick) / (2 * stamps_per_level)).bit_width()
-  spans = (reference >> level) - (tick >> level)
-  u8(u32(level) * stamps_per_level + spans)
+  level = ((reference -% tick) / (2 * stamps_per_level)).bit_width()
+  spans = (reference >> level) -% (tick >> level)
+  u8.wrap(u32(level) * stamps_per_level +% spans)
 }
 
 // Whether some tick has this stamp. The others would be older than tick 0.
@@ -34,7 +37,7 @@ pub inline fn first_tick(stamp: Stamp, reference: Tick) -> Tick {
   proved require is_valid(stamp, reference)
 
   level = level_of(stamp)
-  ((reference >> level) - spans_back(stamp)) << level
+  ((reference >> level) -% spans_back(stamp)) <<% level
 }
 
 // Returns the latest tick that has this stamp.
