@@ -5,6 +5,7 @@
 
 pub module
 
+import ./core/saved
 import ./core/table { Table }
 import ./core/ticks
 
@@ -16,6 +17,9 @@ pub type Report = table.Report
 
 // Why two tables can't be merged: `:different_sizes` or `:different_seeds`.
 pub type Mismatch = table.Mismatch
+
+// Why bytes can't be loaded: `:damaged`, `:not_a_table` or `:wrong_kind`.
+pub type LoadError = saved.LoadError
 
 // Bounds when each key was last seen.
 pub type LastSeen { table: Table } where table.side == :last
@@ -68,6 +72,17 @@ pub fn LastSeen.is_idle_since(self, key: [u8], since: Moment) -> Bool {
   latest < since
 }
 
+// Returns the table as bytes to store or send, which are a little larger than it is.
+pub fn LastSeen.to_bytes(self) -> List<u8> {
+  claim LastSeen.from_bytes(result) == self
+
+  saved.encode(@table)
+}
+
+pub fn LastSeen.from_bytes(data: [u8]) -> LastSeen fails LoadError {
+  LastSeen { table: saved.decode(data, :last) }
+}
+
 // Bounds when each key was first seen.
 pub type FirstSeen { table: Table } where table.side == :first
 
@@ -110,6 +125,17 @@ pub fn FirstSeen.merge(edit self, other: FirstSeen) fails Mismatch {
 
 // Returns the earliest that a key could have been seen, or none if it certainly never was.
 pub fn FirstSeen.earliest(self, key: [u8]) -> Moment? { ticks.start_of(try @table.bound(key)) }
+
+// Returns the table as bytes to store or send, which are a little larger than it is.
+pub fn FirstSeen.to_bytes(self) -> List<u8> {
+  claim FirstSeen.from_bytes(result) == self
+
+  saved.encode(@table)
+}
+
+pub fn FirstSeen.from_bytes(data: [u8]) -> FirstSeen fails LoadError {
+  FirstSeen { table: saved.decode(data, :first) }
+}
 
 // Whether the last time given for a key is no earlier than `at`.
 pub spec fn LastSeen.allows(self, key: [u8], at: Moment) -> Bool {

@@ -1,3 +1,5 @@
+import codec
+
 const day = 24h
 const start = Moment.from_seconds(1_767_225_600)  // The start of 2026
 
@@ -87,4 +89,34 @@ test "tables that are laid out differently aren't merged" {
   expect seen.merge(larger) fails :different_sizes
   expect seen.merge(reseeded) fails :different_seeds
   expect seen == FirstSeen.new(128)
+}
+
+test "a loaded table carries on where the saved one stopped" {
+  var seen = FirstSeen.new(1024, seed: 7)
+  seen.report("heron", start)
+
+  var loaded = FirstSeen.from_bytes(seen.to_bytes())
+  seen.report("otter", start + day)
+  loaded.report("otter", start + day)
+  expect loaded == seen
+  expect LastSeen.from_bytes(seen.to_bytes()) fails :wrong_kind
+}
+
+// If this fails, hashing or packing has changed, and users' saved tables would give unsafe answers.
+test "a table saved by the first version still means the same" {
+  hex = "83e449ceb7e9ecc0f8bba202f8121ba9583cffffffffffffffffffffffffffffffffffffffffffffffffffff"
+    + "ffffffffffffffffffffffffffffffffffffffffffffffffffffffffffffffffffff00583c66ffff00ffffff"
+    + "0cffffffffffffff00ffffff66ffffffffffffffffffffffffffff0cffffffffffff00ffffff0cffffffffff"
+    + "ffffff00ffffffffff1bc0e25980074b22c887"
+
+  var seen = LastSeen.new(128, seed: 7)
+  seen.report("heron", start)
+  seen.report("otter", start - 100 * day)
+  seen.report("kingfisher", start - 1h)
+  expect LastSeen.from_bytes(codec.from_hex(hex) else panic("it's hex")) == seen
+
+  // Three keys barely test the choice of block, so this also pins the checksum of a fuller table.
+  var fuller = LastSeen.new(64 * 13)
+  for id in 0..100 { fuller.report("key {id}", start + day * id) }
+  expect codec.hex(fuller.to_bytes().last_items(4)) == "0a0b3c2c"
 }

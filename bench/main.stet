@@ -69,7 +69,9 @@ fn main() -> u8 {
   })
 
   var merged = LastSeen.new(size)
-  timed("merge", count, () => merged.merge(last) catch e { panic("{e}") })
+  timed("save, load and merge", count, () => {
+    merged.merge(LastSeen.from_bytes(last.to_bytes())) catch e { panic("{e}") }
+  })
 
   Console.print(
     "{unsafe} unsafe answers, and {found.with_commas()} of {idle.with_commas()} idle keys found"

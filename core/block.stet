@@ -1,6 +1,7 @@
 // A block is one cache line of a table: 60 cells, and the reference that their stamps count back
 // from. All of a key's cells are in one block, so a report or a query touches nothing else.
 
+import bytes { Bytes }
 import ./stamps
 import ./ticks { Tick }
 
@@ -18,6 +19,8 @@ const blank: u8 = 255
 
 pub type Block { reference: Tick, cells: [u8; cell_count] }
   claim every cell in @cells { is_valid(cell, @reference) }
+
+pub Block is Bytes
 
 pub fn Block.new() -> Block {
   claim every side: Side, slot: Slot { result.cell_bound(side, slot) is none }

@@ -1,5 +1,6 @@
 // The table behind both LastSeen and FirstSeen. It hashes each key to a few cells of one block.
 
+import bytes { Bytes }
 import splitmix
 import xxh
 import ./block { Block, Side, Slots, cell_count, cells_per_key }
@@ -17,6 +18,8 @@ pub type ByteCount = Size where it >= block_bytes
 
 pub type Table { pub readonly side: Side, pub readonly seed: u64, blocks: List<Block> }
   where blocks.size > 0
+
+pub Table is Bytes
 
 pub data Report { key: [u8], at: Moment }
 
@@ -98,6 +101,8 @@ fn Table.bound_of_hash(self, hash: u64) -> Tick? {
   @blocks[index_of(hash, @blocks.size)].bound(@side, slots_of(hash))
 }
 
+// Saved tables depend on this function, index_of and slots_of. If one of them changed, an old table
+// would look in the wrong cells, and call a busy key idle.
 fn hash_of(key: [u8], seed: u64) -> u64 { xxh.xxh64(key, seed) }
 
 fn index_of(hash: u64, block_count: Size) -> Size {
