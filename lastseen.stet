@@ -5,6 +5,8 @@
 
 pub module
 
+must not panic
+
 import ./core/saved
 import ./core/table { Table }
 import ./core/ticks
