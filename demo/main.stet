@@ -1,0 +1,49 @@
+// A cleanup job. Two servers each note when files are opened, and the job merges their tables to
+// find the files that nobody has opened for 180 days.
+
+import lastseen { FirstSeen, LastSeen }
+import time
+
+const day = 24h
+const now = Moment.from_seconds(1_798_761_600)  // The start of 2027
+
+data Visit { file: Str, days_ago: Int }
+
+type Server { first: FirstSeen = FirstSeen.new(4096), last: LastSeen = LastSeen.new(4096) }
+
+fn server_with(visits: [Visit]) -> Server {
+  var server = Server {}
+  for visit in visits {
+    at = now - day * visit.days_ago
+    server.first.report(visit.file, at)
+    server.last.report(visit.file, at)
+  }
+
+  server
+}
+
+fn date_of(moment: Moment) -> Text { time.format(moment).first_bytes(10) }
+
+fn main() {
+  var east = server_with([
+    Visit { file: "budget.xls", days_ago: 400 },
+    Visit { file: "logo.png", days_ago: 300 },
+    Visit { file: "budget.xls", days_ago: 900 },
+  ])
+
+  west = server_with([Visit { file: "logo.png", days_ago: 2 }])
+
+  // Merge every server's table before asking. By itself, east's would call the logo idle.
+  east.first.merge(west.first)
+  east.last.merge(west.last)
+
+  for file in ["budget.xls", "logo.png", "new.txt"] {
+    if east.first.earliest(file) is some(from) and east.last.latest(file) is some(to) {
+      verdict = if east.last.is_idle_since(file, now - 180 * day) { "delete" } else { "keep" }
+      Console.print("{verdict} {file}: only opened from {date_of(from)} to {date_of(to)}")
+    } else {
+      // A table only knows what it was told, and this file may have been made a minute ago.
+      Console.print("keep {file}: never reported")
+    }
+  }
+}
