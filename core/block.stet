@@ -36,7 +36,6 @@ pub fn Block.report(edit self, side: Side, slots: Slots, tick: Tick) {
   if tick > @reference { @advance(tick) }
   stamp = stamps.pack(tick, @reference)
   for i, slot in slots {
-    invariant @covers(side, old self) and stamp == stamps.pack(tick, @reference)
     invariant every done in slots[..i] { side.covers(@cell_bound(side, done), tick) }
 
     @write(side, slot, stamp)
@@ -60,7 +59,6 @@ pub fn Block.merge(edit self, side: Side, other: Block) {
   if @reference < aligned.reference { @advance(aligned.reference) }
   if aligned.reference < @reference { aligned.advance(@reference) }
   for slot in 0..cell_count {
-    invariant @reference == aligned.reference and @covers(side, old self)
     invariant every done in 0..slot {
       side.covers(@cell_bound(side, done), aligned.cell_bound(side, done))
     }

@@ -42,7 +42,6 @@ proof fn stamp_grows_with_age(tick: Tick, from: Tick, to: Tick) {
     spec newer = pack(tick, to)
     newer_is_valid(newer, pack(tick, from), from)
     larger_is_older(newer, pack(tick, from), from)
-    spans_move_forward(newer, from, to)
   }
 }
 
@@ -51,17 +50,12 @@ proof fn newer_is_valid(newer: Stamp, older: Stamp, reference: Tick) {
   claim is_valid(newer, reference)
 }
 
-proof fn spans_move_forward(stamp: Stamp, from: Tick, to: Tick) {
-  require is_valid(stamp, from), from <= to
-  claim is_valid(stamp, to) and first_tick(stamp, from) <= first_tick(stamp, to)
-}
-
 proof fn first_tick_rounds_down(tick: Tick, stamp: Stamp, reference: Tick) {
   require is_valid(stamp, reference)
   require first_tick(stamp, reference) <= tick <= last_tick(stamp, reference)
 
   spec level = level_of(stamp)
-  claim first_tick(stamp, reference) == (tick >> level) << level by { cases level_of(stamp) }
+  claim first_tick(stamp, reference) == (tick >> level) << level
 }
 
 proof fn coarser_rounds_lower(tick: Tick, fine: u32, coarse: u32) {

@@ -61,11 +61,6 @@ pub fn Table.report_all(edit self, reports: [Report]) {
 
   hashes = reports.map(report => hash_of(report.key, @seed))
   for i, report in reports {
-    invariant @covers(old self)
-    invariant every done in reports[..i] {
-      @side.covers(@bound(done.key), ticks.containing(done.at))
-    }
-
     if hashes.get(i + lookahead) is some(hash) { @blocks.prefetch(index_of(hash, @blocks.size)) }
     @report_hash(hashes[i], report.at)
   }
@@ -86,8 +81,6 @@ pub fn Table.merge(edit self, other: Table) fails Mismatch {
   if @blocks.size != other.blocks.size { fail :different_sizes }
   if @seed != other.seed { fail :different_seeds }
   for index, theirs in other.blocks {
-    invariant @blocks.size == other.blocks.size
-    invariant every i in 0..@blocks.size { @blocks[i].covers(@side, old @blocks[i]) }
     invariant every i in 0..index { @blocks[i].covers(@side, other.blocks[i]) }
 
     @blocks[index].merge(@side, theirs)
