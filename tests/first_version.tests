@@ -1,0 +1,49 @@
+// The files in golden/ were saved by the first version. If a test here fails, hashing or packing
+// has changed, and users' saved tables would give unsafe answers. So never save those files again.
+
+import lastseen { FirstSeen, LastSeen }
+
+const start = Moment.from_seconds(1_767_225_600)  // The start of 2026
+
+const saved_first: [u8] = embed "golden/first_seen.bin"
+const saved_last: [u8] = embed "golden/last_seen.bin"
+
+const size = 64 * 13
+const seed: u64 = 0xfedc_ba98_7654_3210
+const key_count = 100
+
+// The keys are paths of up to 1,400 bytes, with a common start.
+fn key_of(id: Size) -> Text {
+  "/srv/Archive/{"année 2025/Q4/".repeat(id % 93)}scan-{id}.pdf"
+}
+
+// Each key was seen twice. The times are from minutes to decades old, and on both sides of 1970.
+fn times_of(id: Size) -> [Moment; 2] { [start - 32m * (id * id * id), start - 7m * (id * id)] }
+
+test "tables saved by the first version still bound every key that they saw" {
+  first = FirstSeen.from_bytes(saved_first)
+  last = LastSeen.from_bytes(saved_last)
+  for id in 0..key_count {
+    for at in times_of(id) {
+      expect first.earliest(key_of(id)) is some(earliest) and earliest <= at
+      expect not last.is_idle_since(key_of(id), at)
+    }
+  }
+}
+
+test "the same reports are still saved as the same bytes" {
+  var first = FirstSeen.new(size, seed), last = LastSeen.new(size, seed)
+  for id in 0..key_count {
+    for at in times_of(id) {
+      first.report(key_of(id), at)
+      last.report(key_of(id), at)
+    }
+  }
+
+  expect first.to_bytes() == saved_first and last.to_bytes() == saved_last
+}
+
+test "neither kind of saved table loads as the other" {
+  expect LastSeen.from_bytes(saved_first) fails :wrong_kind
+  expect FirstSeen.from_bytes(saved_last) fails :wrong_kind
+}
