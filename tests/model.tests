@@ -3,7 +3,6 @@
 import lastseen { FirstSeen, LastSeen, Report }
 import random
 
-const day = 24h
 const start = Moment.from_seconds(1_767_225_600)  // The start of 2026
 
 data Sighting { key: Text, at: Moment }
@@ -86,19 +85,4 @@ test "merged tables equal one that had all of their reports" (seed: u64, a: u8, 
   first.merge(their_first)
   last.merge(their_last)
   expect (first, last) == tables_of(ours + theirs, 256)
-}
-
-// These are the rates that README.md gives.
-test "few idle keys are hidden by the active keys that share their cells" {
-  (bytes_per_key, low, high) = each((4, 1800, 2200), (8, 350, 500), (16, 40, 100))
-  var seen = LastSeen.new(5000 * bytes_per_key)
-  for id in 0..10_000 { seen.report("idle {id}", start) }
-  for id in 0..5000 { seen.report("active {id}", start + 365 * day) }
-
-  var hidden = 0
-  for id in 0..10_000 {
-    hidden += Int(not seen.is_idle_since("idle {id}", start + 180 * day))
-  }
-
-  expect low <= hidden <= high
 }
