@@ -1,6 +1,8 @@
 // A block is one cache line of a table: 60 cells, and the reference that their stamps count back
 // from. All of a key's cells are in one block, so a report or a query touches nothing else.
 
+part block_proofs
+
 import bytes { Bytes }
 import ./stamps
 import ./ticks { Tick }
@@ -24,6 +26,7 @@ pub Block is Bytes
 
 pub fn Block.new() -> Block {
   claim every side: Side, slot: Slot { result.cell_bound(side, slot) is none }
+  claim result.reference == 0 and every slot: Slot { result.holds(slot, none) }
 
   Block { reference: 0, cells: [blank; cell_count] }
 }
@@ -32,11 +35,24 @@ pub fn Block.new() -> Block {
 pub fn Block.report(edit self, side: Side, slots: Slots, tick: Tick) {
   claim every slot in slots { side.covers(@cell_bound(side, slot), tick) }
   claim @covers(side, old self)
+  claim @reference == max(old @reference, tick)
+  claim every slot: Slot, exact: Tick? {
+    if (old self).holds(slot, exact) {
+      @holds(slot, if slots.has(slot) { side.furthest(exact, tick) } else { exact })
+    }
+  } by {
+    outer_is_furthest(side, exact, tick, @reference)
+  }
 
   if tick > @reference { @advance(tick) }
+  spec advanced = self
   stamp = stamps.pack(tick, @reference)
   for i, slot in slots {
     invariant every done in slots[..i] { side.covers(@cell_bound(side, done), tick) }
+    invariant every other: Slot {
+      was = advanced.cells[other]
+      @cells[other] == if slots[..i].has(other) { side.outer(was, stamp) } else { was }
+    }
 
     @write(side, slot, stamp)
   }
@@ -46,6 +62,10 @@ inline fn Block.write(edit self, side: Side, slot: Slot, cell: u8) {
   proved require is_valid(cell, @reference)
   claim @reference == old @reference and @covers(side, old self)
   claim side.covers(@cell_bound(side, slot), side.bound(cell, @reference))
+  claim every other: Slot {
+    was = (old @cells)[other]
+    @cells[other] == if other == slot { side.outer(was, cell) } else { was }
+  }
 
   proof outer_covers_both(side, @cells[slot], cell, @reference)
   @cells[slot] = side.outer(@cells[slot], cell)
@@ -54,13 +74,27 @@ inline fn Block.write(edit self, side: Side, slot: Slot, cell: u8) {
 // Adds all that another block knows, at the later of their two references.
 pub fn Block.merge(edit self, side: Side, other: Block) {
   claim @covers(side, old self) and @covers(side, other)
+  claim @reference == max(old @reference, other.reference)
+  claim every slot: Slot, ours: Tick?, theirs: Tick? {
+    if (old self).holds(slot, ours) and other.holds(slot, theirs) {
+      @holds(slot, side.furthest(ours, theirs))
+    }
+  } by {
+    outer_is_furthest(side, ours, theirs, @reference)
+  }
 
   var aligned = other
   if @reference < aligned.reference { @advance(aligned.reference) }
   if aligned.reference < @reference { aligned.advance(@reference) }
+  spec advanced = self
   for slot in 0..cell_count {
     invariant every done in 0..slot {
       side.covers(@cell_bound(side, done), aligned.cell_bound(side, done))
+    }
+
+    invariant every each: Slot {
+      was = advanced.cells[each]
+      @cells[each] == if each < slot { side.outer(was, aligned.cells[each]) } else { was }
     }
 
     @write(side, slot, aligned.cells[slot])
@@ -102,6 +136,11 @@ simd fn Block.advance(edit self, to: Tick) {
   proved require to >= @reference
   claim @reference == to
   claim @covers(:first, old self) and @covers(:last, old self)
+  claim every slot: Slot, exact: Tick? {
+    if (old self).holds(slot, exact) { @holds(slot, exact) }
+  } by {
+    if exact is some(tick) { stamps.repacking_never_drifts(tick, old @reference, to) }
+  }
 
   for slot in 0..cell_count {
     cell = @cells[slot]
@@ -151,13 +190,16 @@ pub spec fn Block.covers(self, side: Side, other: Block) -> Bool {
   }
 }
 
-proof fn outer_covers_both(side: Side, a: u8, b: u8, reference: Tick) {
-  require is_valid(a, reference), is_valid(b, reference)
+// Returns whichever of two ticks lies further toward this side, if there is one.
+pub spec fn Side.furthest(self, a: Tick?, b: Tick?) -> Tick? {
+  if @covers(a, b) { a } else { b }
+}
 
-  spec outer = side.bound(side.outer(a, b), reference)
-  claim side.covers(outer, side.bound(a, reference))
-    and side.covers(outer, side.bound(b, reference))
+// Whether a cell is just what packing this tick once would give, or for none, whether it's blank.
+pub spec fn Block.holds(self, slot: Slot, exact: Tick?) -> Bool {
+  Side.last.covers(@reference, exact) and @cells[slot] == cell_for(exact, @reference)
+}
 
-  if a < b < blank { stamps.larger_is_older(a, b, reference) }
-  if b < a < blank { stamps.larger_is_older(b, a, reference) }
+spec fn cell_for(exact: Tick?, reference: Tick) -> u8 {
+  if exact is some(tick) and tick <= reference { stamps.pack(tick, reference) } else { blank }
 }

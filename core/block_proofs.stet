@@ -1,0 +1,26 @@
+// The lemmas behind the claims in block.stet.
+
+part of block
+
+proof fn outer_covers_both(side: Side, a: u8, b: u8, reference: Tick) {
+  require is_valid(a, reference), is_valid(b, reference)
+
+  spec outer = side.bound(side.outer(a, b), reference)
+  claim side.covers(outer, side.bound(a, reference))
+    and side.covers(outer, side.bound(b, reference))
+
+  if a < b < blank { stamps.larger_is_older(a, b, reference) }
+  if b < a < blank { stamps.larger_is_older(b, a, reference) }
+}
+
+// Choosing between two cells gives what choosing between their exact ticks would.
+proof fn outer_is_furthest(side: Side, a: Tick?, b: Tick?, reference: Tick) {
+  require Side.last.covers(reference, a), Side.last.covers(reference, b)
+  claim side.outer(cell_for(a, reference), cell_for(b, reference))
+    == cell_for(side.furthest(a, b), reference)
+
+  spec ours = cell_for(a, reference)
+  spec theirs = cell_for(b, reference)
+  if ours < theirs < blank { stamps.larger_is_older(ours, theirs, reference) }
+  if theirs < ours < blank { stamps.larger_is_older(theirs, ours, reference) }
+}
