@@ -31,6 +31,7 @@ pub type LastSeen { table: Table } where table.side == :last
 pub fn LastSeen.new(size_in_bytes: ByteCount, seed: u64 = 0) -> LastSeen {
   claim size_in_bytes - 64 < result.size_in_bytes() <= size_in_bytes and result.seed() == seed
   claim every key: [u8] { result.latest(key) is none }
+  claim result.holds([])
 
   LastSeen { table: Table.new(:last, size_in_bytes, seed) }
 }
@@ -43,6 +44,9 @@ pub fn LastSeen.seed(self) -> u64 { @table.seed }
 pub fn LastSeen.report(edit self, key: [u8], at: Moment) {
   claim @allows(key, at)
   claim @keeps(old self)
+  claim every earlier: [Report] {
+    if (old self).holds(earlier) { @holds(earlier + [Report { key, at }]) }
+  }
 
   @table.report(key, at)
 }
@@ -51,6 +55,9 @@ pub fn LastSeen.report(edit self, key: [u8], at: Moment) {
 pub fn LastSeen.report_all(edit self, reports: [Report]) {
   claim every report in reports { @allows(report.key, report.at) }
   claim @keeps(old self)
+  claim every earlier: [Report] {
+    if (old self).holds(earlier) { @holds(earlier + reports) }
+  }
 
   @table.report_all(reports)
 }
@@ -59,6 +66,9 @@ pub fn LastSeen.report_all(edit self, reports: [Report]) {
 pub fn LastSeen.merge(edit self, other: LastSeen) fails Mismatch {
   claim succeeds == (old @size_in_bytes() == other.size_in_bytes() and old @seed() == other.seed())
   claim if succeeds { @keeps(old self) and @keeps(other) } else { identical(self, old self) }
+  claim every ours: [Report], theirs: [Report] {
+    if succeeds and (old self).holds(ours) and other.holds(theirs) { @holds(ours + theirs) }
+  }
 
   @table.merge(other.table)
 }
@@ -93,6 +103,7 @@ pub type FirstSeen { table: Table } where table.side == :first
 pub fn FirstSeen.new(size_in_bytes: ByteCount, seed: u64 = 0) -> FirstSeen {
   claim size_in_bytes - 64 < result.size_in_bytes() <= size_in_bytes and result.seed() == seed
   claim every key: [u8] { result.earliest(key) is none }
+  claim result.holds([])
 
   FirstSeen { table: Table.new(:first, size_in_bytes, seed) }
 }
@@ -105,6 +116,9 @@ pub fn FirstSeen.seed(self) -> u64 { @table.seed }
 pub fn FirstSeen.report(edit self, key: [u8], at: Moment) {
   claim @allows(key, at)
   claim @keeps(old self)
+  claim every earlier: [Report] {
+    if (old self).holds(earlier) { @holds(earlier + [Report { key, at }]) }
+  }
 
   @table.report(key, at)
 }
@@ -113,6 +127,9 @@ pub fn FirstSeen.report(edit self, key: [u8], at: Moment) {
 pub fn FirstSeen.report_all(edit self, reports: [Report]) {
   claim every report in reports { @allows(report.key, report.at) }
   claim @keeps(old self)
+  claim every earlier: [Report] {
+    if (old self).holds(earlier) { @holds(earlier + reports) }
+  }
 
   @table.report_all(reports)
 }
@@ -121,6 +138,9 @@ pub fn FirstSeen.report_all(edit self, reports: [Report]) {
 pub fn FirstSeen.merge(edit self, other: FirstSeen) fails Mismatch {
   claim succeeds == (old @size_in_bytes() == other.size_in_bytes() and old @seed() == other.seed())
   claim if succeeds { @keeps(old self) and @keeps(other) } else { identical(self, old self) }
+  claim every ours: [Report], theirs: [Report] {
+    if succeeds and (old self).holds(ours) and other.holds(theirs) { @holds(ours + theirs) }
+  }
 
   @table.merge(other.table)
 }
@@ -146,10 +166,15 @@ pub spec fn LastSeen.allows(self, key: [u8], at: Moment) -> Bool {
 
 // Whether a table has another's size and seed, and allows every sighting that it does.
 pub spec fn LastSeen.keeps(self, other: LastSeen) -> Bool {
-  @size_in_bytes() == other.size_in_bytes() and every key: [u8], at: Moment {
-    if other.allows(key, at) { @allows(key, at) }
-  }
+  @size_in_bytes() == other.size_in_bytes()
+    and @seed() == other.seed()
+    and every key: [u8], at: Moment {
+      if other.allows(key, at) { @allows(key, at) }
+    }
 }
+
+// Whether a table has had these reports and no others, and has rounded each of them only once.
+pub spec fn LastSeen.holds(self, reports: [Report]) -> Bool { @table.holds(reports) }
 
 // Whether the first time given for a key is no later than `at`.
 pub spec fn FirstSeen.allows(self, key: [u8], at: Moment) -> Bool {
@@ -158,7 +183,12 @@ pub spec fn FirstSeen.allows(self, key: [u8], at: Moment) -> Bool {
 
 // Whether a table has another's size and seed, and allows every sighting that it does.
 pub spec fn FirstSeen.keeps(self, other: FirstSeen) -> Bool {
-  @size_in_bytes() == other.size_in_bytes() and every key: [u8], at: Moment {
-    if other.allows(key, at) { @allows(key, at) }
-  }
+  @size_in_bytes() == other.size_in_bytes()
+    and @seed() == other.seed()
+    and every key: [u8], at: Moment {
+      if other.allows(key, at) { @allows(key, at) }
+    }
 }
+
+// Whether a table has had these reports and no others, and has rounded each of them only once.
+pub spec fn FirstSeen.holds(self, reports: [Report]) -> Bool { @table.holds(reports) }

@@ -35,14 +35,7 @@ pub fn Block.new() -> Block {
 pub fn Block.report(edit self, side: Side, slots: Slots, tick: Tick) {
   claim every slot in slots { side.covers(@cell_bound(side, slot), tick) }
   claim @covers(side, old self)
-  claim @reference == max(old @reference, tick)
-  claim every slot: Slot, exact: Tick? {
-    if (old self).holds(slot, exact) {
-      @holds(slot, if slots.has(slot) { side.furthest(exact, tick) } else { exact })
-    }
-  } by {
-    outer_is_furthest(side, exact, tick, @reference)
-  }
+  claim @follows(side, old self, slots, tick)
 
   if tick > @reference { @advance(tick) }
   spec advanced = self
@@ -56,6 +49,8 @@ pub fn Block.report(edit self, side: Side, slots: Slots, tick: Tick) {
 
     @write(side, slot, stamp)
   }
+
+  proof outer_is_furthest(side, @reference)
 }
 
 inline fn Block.write(edit self, side: Side, slot: Slot, cell: u8) {
@@ -74,14 +69,7 @@ inline fn Block.write(edit self, side: Side, slot: Slot, cell: u8) {
 // Adds all that another block knows, at the later of their two references.
 pub fn Block.merge(edit self, side: Side, other: Block) {
   claim @covers(side, old self) and @covers(side, other)
-  claim @reference == max(old @reference, other.reference)
-  claim every slot: Slot, ours: Tick?, theirs: Tick? {
-    if (old self).holds(slot, ours) and other.holds(slot, theirs) {
-      @holds(slot, side.furthest(ours, theirs))
-    }
-  } by {
-    outer_is_furthest(side, ours, theirs, @reference)
-  }
+  claim @is_merge_of(side, old self, other)
 
   var aligned = other
   if @reference < aligned.reference { @advance(aligned.reference) }
@@ -99,6 +87,8 @@ pub fn Block.merge(edit self, side: Side, other: Block) {
 
     @write(side, slot, aligned.cells[slot])
   }
+
+  proof outer_is_furthest(side, @reference)
 }
 
 // Returns the tightest bound that any of these cells gives, or none if one of them is blank.
@@ -195,9 +185,28 @@ pub spec fn Side.furthest(self, a: Tick?, b: Tick?) -> Tick? {
   if @covers(a, b) { a } else { b }
 }
 
+// Lets other modules' claims read the reference.
+pub spec fn Block.counts_from(self) -> Tick { @reference }
+
 // Whether a cell is just what packing this tick once would give, or for none, whether it's blank.
 pub spec fn Block.holds(self, slot: Slot, exact: Tick?) -> Bool {
   Side.last.covers(@reference, exact) and @cells[slot] == cell_for(exact, @reference)
+}
+
+// Whether a block is an earlier one with a tick written to some cells, and no other change.
+pub spec fn Block.follows(self, side: Side, was: Block, slots: Slots, tick: Tick) -> Bool {
+  @reference == max(was.reference, tick) and every slot: Slot, exact: Tick? {
+    if was.holds(slot, exact) {
+      @holds(slot, if slots.has(slot) { side.furthest(exact, tick) } else { exact })
+    }
+  }
+}
+
+// Whether each cell has the further of the ticks that two other blocks have there.
+pub spec fn Block.is_merge_of(self, side: Side, a: Block, b: Block) -> Bool {
+  @reference == max(a.reference, b.reference) and every slot: Slot, ours: Tick?, theirs: Tick? {
+    if a.holds(slot, ours) and b.holds(slot, theirs) { @holds(slot, side.furthest(ours, theirs)) }
+  }
 }
 
 spec fn cell_for(exact: Tick?, reference: Tick) -> u8 {

@@ -14,13 +14,16 @@ proof fn outer_covers_both(side: Side, a: u8, b: u8, reference: Tick) {
 }
 
 // Choosing between two cells gives what choosing between their exact ticks would.
-proof fn outer_is_furthest(side: Side, a: Tick?, b: Tick?, reference: Tick) {
-  require Side.last.covers(reference, a), Side.last.covers(reference, b)
-  claim side.outer(cell_for(a, reference), cell_for(b, reference))
-    == cell_for(side.furthest(a, b), reference)
-
-  spec ours = cell_for(a, reference)
-  spec theirs = cell_for(b, reference)
-  if ours < theirs < blank { stamps.larger_is_older(ours, theirs, reference) }
-  if theirs < ours < blank { stamps.larger_is_older(theirs, ours, reference) }
+proof fn outer_is_furthest(side: Side, reference: Tick) {
+  claim every a: Tick?, b: Tick? {
+    if Side.last.covers(reference, a) and Side.last.covers(reference, b) {
+      side.outer(cell_for(a, reference), cell_for(b, reference))
+        == cell_for(side.furthest(a, b), reference)
+    }
+  } by {
+    spec ours = cell_for(a, reference)
+    spec theirs = cell_for(b, reference)
+    if ours < theirs < blank { stamps.larger_is_older(ours, theirs, reference) }
+    if theirs < ours < blank { stamps.larger_is_older(theirs, ours, reference) }
+  }
 }

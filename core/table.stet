@@ -1,9 +1,12 @@
 // The table behind both LastSeen and FirstSeen. It hashes each key to a few cells of one block.
 
+part table_proofs
+
 import bytes { Bytes }
 import splitmix
 import xxh
-import ./block { Block, Side, Slots, cell_count, cells_per_key }
+import ./block { Block, Side, Slot, Slots, cell_count, cells_per_key }
+import ./model { Layout }
 import ./ticks { Tick }
 
 const block_bytes = 64
@@ -39,6 +42,7 @@ pub fn Table.new(side: Side, size: ByteCount, seed: u64) -> Table {
   claim result.side == side and result.seed == seed
   claim size - block_bytes < result.size_in_bytes() <= size
   claim every key: [u8] { result.bound(key) is none }
+  claim result.holds([])
 
   Table { side, seed, blocks: List.filled(size / block_bytes, Block.new()) }
 }
@@ -48,6 +52,11 @@ pub fn Table.size_in_bytes(self) -> Int { @blocks.size * block_bytes }
 pub fn Table.report(edit self, key: [u8], at: Moment) {
   claim @side.covers(@bound(key), ticks.containing(at))
   claim @covers(old self)
+  claim every earlier: [Report] {
+    if (old self).holds(earlier) { @holds(earlier + [Report { key, at }]) }
+  } by {
+    one_more(old self, self, earlier, Report { key, at })
+  }
 
   @report_hash(hash_of(key, @seed), at)
 }
@@ -58,17 +67,32 @@ pub fn Table.report_all(edit self, reports: [Report]) {
   }
 
   claim @covers(old self)
+  claim every earlier: [Report] {
+    if (old self).holds(earlier) { @holds(earlier + reports) }
+  }
 
   hashes = reports.map(report => hash_of(report.key, @seed))
   for i, report in reports {
+    invariant every earlier: [Report] {
+      if (old self).holds(earlier) { @holds(earlier + reports[..i]) }
+    }
+
+    spec was = self
     if hashes.get(i + lookahead) is some(hash) { @blocks.prefetch(index_of(hash, @blocks.size)) }
     @report_hash(hashes[i], report.at)
+    prove every earlier: [Report] {
+      if (old self).holds(earlier) { @holds(earlier + reports[..i + 1]) }
+    } by {
+      one_more(was, self, earlier + reports[..i], report)
+      prove earlier + reports[..i + 1] == earlier + reports[..i] + [report]
+    }
   }
 }
 
 fn Table.report_hash(edit self, hash: u64, at: Moment) {
   claim @side.covers(@bound_of_hash(hash), ticks.containing(at))
   claim @covers(old self)
+  claim @follows(old self, hash, ticks.containing(at))
 
   @blocks[index_of(hash, @blocks.size)].report(@side, slots_of(hash), ticks.containing(at))
 }
@@ -77,13 +101,23 @@ pub fn Table.merge(edit self, other: Table) fails Mismatch {
   proved require @side == other.side
   claim succeeds == (old @size_in_bytes() == other.size_in_bytes() and old @seed == other.seed)
   claim if succeeds { @covers(old self) and @covers(other) } else { identical(self, old self) }
+  claim every ours: [Report], theirs: [Report] {
+    if succeeds and (old self).holds(ours) and other.holds(theirs) { @holds(ours + theirs) }
+  } by {
+    both_merged(old self, other, self, ours, theirs)
+  }
 
   if @blocks.size != other.blocks.size { fail :different_sizes }
   if @seed != other.seed { fail :different_seeds }
-  for index, theirs in other.blocks {
+  for index, block in other.blocks {
     invariant every i in 0..index { @blocks[i].covers(@side, other.blocks[i]) }
+    invariant every i in 0..index {
+      @blocks[i].is_merge_of(@side, (old @blocks)[i], other.blocks[i])
+    }
 
-    @blocks[index].merge(@side, theirs)
+    invariant every i in index..@blocks.size { @blocks[i] == (old @blocks)[i] }
+
+    @blocks[index].merge(@side, block)
   }
 }
 
@@ -124,4 +158,29 @@ pub spec fn Table.covers(self, other: Table) -> Bool {
     and @seed == other.seed
     and @blocks.size == other.blocks.size
     and every key: [u8] { @side.covers(@bound(key), other.bound(key)) }
+}
+
+pub spec fn Table.layout(self) -> Layout { Layout { seed: @seed, block_count: @blocks.size } }
+
+// Whether a table has these reports and no others. Each block counts from its newest report, and
+// each cell has the furthest tick that was reported to it, packed once.
+pub spec fn Table.holds(self, reports: [Report]) -> Bool {
+  opaque
+  every index, block in @blocks {
+    block.counts_from() == @layout().newest(reports, index) and every slot: Slot {
+      block.holds(slot, @layout().furthest(@side, reports, index, slot))
+    }
+  }
+}
+
+// Whether a table is an earlier one with a tick written to a hash's cells, and no other change.
+spec fn Table.follows(self, was: Table, hash: u64, tick: Tick) -> Bool {
+  opaque
+  @side == was.side and @layout() == was.layout() and every index, block in @blocks {
+    if index == index_of(hash, @blocks.size) {
+      block.follows(@side, was.blocks[index], slots_of(hash), tick)
+    } else {
+      block == was.blocks[index]
+    }
+  }
 }

@@ -1,0 +1,43 @@
+// The lemmas behind the claims in table.stet.
+
+part of table
+
+// The code puts a key where the model says that it goes.
+proof fn placed_as_modeled(table: Table, key: [u8]) {
+  spec hash = hash_of(key, table.seed)
+  claim table.layout().block_of(key) == index_of(hash, table.blocks.size)
+  claim every index in 0..table.blocks.size {
+    every slot: Slot {
+      table.layout().has_cell(key, index, slot)
+        == (index == index_of(hash, table.blocks.size) and slots_of(hash).has(slot))
+    }
+  }
+
+  prove every lane in 0..4 { slots_of(hash)[lane] == table.layout().slot_of(key, lane) } by {
+    cases lane
+  }
+}
+
+proof fn one_more(was: Table, table: Table, earlier: [Report], report: Report) {
+  require was.holds(earlier)
+  require table.follows(was, hash_of(report.key, was.seed), ticks.containing(report.at))
+  claim table.holds(earlier + [report])
+
+  placed_as_modeled(was, report.key)
+}
+
+proof fn both_merged(a: Table, b: Table, merged: Table, ours: [Report], theirs: [Report]) {
+  require a.holds(ours), b.holds(theirs)
+  require a.side == b.side == merged.side, a.layout() == b.layout() == merged.layout()
+  require every i, block in merged.blocks { block.is_merge_of(a.side, a.blocks[i], b.blocks[i]) }
+  claim merged.holds(ours + theirs)
+
+  prove every index, block in merged.blocks {
+    every slot: Slot {
+      block.counts_from() == a.layout().newest(ours + theirs, index)
+        and block.holds(slot, a.layout().furthest(a.side, ours + theirs, index, slot))
+    }
+  } by {
+    model.joining(a.layout(), a.side, ours, theirs, index, slot)
+  }
+}
