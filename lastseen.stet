@@ -7,6 +7,7 @@ pub module
 
 must not panic
 
+import ./core/model
 import ./core/saved
 import ./core/table { Table }
 import ./core/ticks
@@ -29,7 +30,7 @@ pub type LastSeen { table: Table } where table.side == :last
 // Allow about 8 bytes for each key that's active in the period you'll ask about. The seed chooses
 // which keys share cells.
 pub fn LastSeen.new(size_in_bytes: ByteCount, seed: u64 = 0) -> LastSeen {
-  claim size_in_bytes - 64 < result.size_in_bytes() <= size_in_bytes and result.seed() == seed
+  claim result.size_in_bytes() == size_in_bytes / 64 * 64 and result.seed() == seed
   claim every key: [u8] { result.latest(key) is none }
   claim result.holds([])
 
@@ -101,7 +102,7 @@ pub type FirstSeen { table: Table } where table.side == :first
 // Allow about 8 bytes for each key that was seen before the moment you'll ask about. The seed
 // chooses which keys share cells.
 pub fn FirstSeen.new(size_in_bytes: ByteCount, seed: u64 = 0) -> FirstSeen {
-  claim size_in_bytes - 64 < result.size_in_bytes() <= size_in_bytes and result.seed() == seed
+  claim result.size_in_bytes() == size_in_bytes / 64 * 64 and result.seed() == seed
   claim every key: [u8] { result.earliest(key) is none }
   claim result.holds([])
 
@@ -176,6 +177,15 @@ pub spec fn LastSeen.keeps(self, other: LastSeen) -> Bool {
 // Whether a table has had these reports and no others, and has rounded each of them only once.
 pub spec fn LastSeen.holds(self, reports: [Report]) -> Bool { @table.holds(reports) }
 
+// Tables that have had the same reports are equal, in whatever order and however they were merged.
+pub proof fn LastSeen.ignores_order(self, ours: [Report], other: LastSeen, theirs: [Report]) {
+  require @size_in_bytes() == other.size_in_bytes(), @seed() == other.seed()
+  require @holds(ours), other.holds(theirs), model.same_reports(ours, theirs)
+  claim self == other
+
+  table.same_reports_same_table(@table, ours, other.table, theirs)
+}
+
 // Whether the first time given for a key is no later than `at`.
 pub spec fn FirstSeen.allows(self, key: [u8], at: Moment) -> Bool {
   @earliest(key) is some(earliest) and earliest <= at
@@ -192,3 +202,12 @@ pub spec fn FirstSeen.keeps(self, other: FirstSeen) -> Bool {
 
 // Whether a table has had these reports and no others, and has rounded each of them only once.
 pub spec fn FirstSeen.holds(self, reports: [Report]) -> Bool { @table.holds(reports) }
+
+// Tables that have had the same reports are equal, in whatever order and however they were merged.
+pub proof fn FirstSeen.ignores_order(self, ours: [Report], other: FirstSeen, theirs: [Report]) {
+  require @size_in_bytes() == other.size_in_bytes(), @seed() == other.seed()
+  require @holds(ours), other.holds(theirs), model.same_reports(ours, theirs)
+  claim self == other
+
+  table.same_reports_same_table(@table, ours, other.table, theirs)
+}

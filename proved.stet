@@ -1,7 +1,8 @@
 // The package's promises over a whole life of a table, in terms of what a user calls. This file is
 // only here for its proofs, and users can't import it.
 
-import ./lastseen { FirstSeen, LastSeen, Report }
+import ./core/model { same_reports }
+import ./lastseen { ByteCount, FirstSeen, LastSeen, Report }
 
 // Everything that can change a table.
 pub type Step<T> = report(Report) | report_all([Report]) | merge(T) | save_and_load
@@ -42,4 +43,91 @@ pub fn first_is_never_late(edit seen: FirstSeen, key: [u8], at: Moment, steps: [
       :save_and_load => seen = FirstSeen.from_bytes(seen.to_bytes())
     }
   }
+}
+
+// One table gets some reports one at a time. The same reports, in any order and with any repeats,
+// are split between servers, whose tables are saved, loaded and merged. No answer differs.
+pub fn last_ignores_order(
+  size: ByteCount,
+  seed: u64,
+  reports: [Report],
+  servers: [[Report]],
+) -> (LastSeen, LastSeen) {
+  proved require same_reports(reports, servers.flat_map(batch => batch))
+  claim succeeds and result.0 == result.1
+  claim succeeds and every key: [u8] { result.0.latest(key) == result.1.latest(key) }
+
+  all = servers.flat_map(batch => batch)
+  var merged = LastSeen.new(size, seed)
+  for i, batch in servers {
+    spec done = servers[..i].flat_map(each => each)
+
+    invariant merged.holds(done)
+    invariant merged.size_in_bytes() == size / 64 * 64 and merged.seed() == seed
+
+    prove all == done + batch + servers[i + 1..].flat_map(each => each)
+
+    var server = LastSeen.new(size, seed)
+    server.report_all(batch)
+    merged.merge(LastSeen.from_bytes(server.to_bytes()))
+  }
+
+  single = last_of(size, seed, reports)
+  proof single.ignores_order(reports, merged, all)
+  (single, merged)
+}
+
+fn last_of(size: ByteCount, seed: u64, reports: [Report]) -> LastSeen {
+  var seen = LastSeen.new(size, seed)
+  for i, report in reports {
+    invariant seen.holds(reports[..i])
+    invariant seen.size_in_bytes() == size / 64 * 64 and seen.seed() == seed
+
+    seen.report(report.key, report.at)
+  }
+
+  seen
+}
+
+// The same is true of first times.
+pub fn first_ignores_order(
+  size: ByteCount,
+  seed: u64,
+  reports: [Report],
+  servers: [[Report]],
+) -> (FirstSeen, FirstSeen) {
+  proved require same_reports(reports, servers.flat_map(batch => batch))
+  claim succeeds and result.0 == result.1
+  claim succeeds and every key: [u8] { result.0.earliest(key) == result.1.earliest(key) }
+
+  all = servers.flat_map(batch => batch)
+  var merged = FirstSeen.new(size, seed)
+  for i, batch in servers {
+    spec done = servers[..i].flat_map(each => each)
+
+    invariant merged.holds(done)
+    invariant merged.size_in_bytes() == size / 64 * 64 and merged.seed() == seed
+
+    prove all == done + batch + servers[i + 1..].flat_map(each => each)
+
+    var server = FirstSeen.new(size, seed)
+    server.report_all(batch)
+    merged.merge(FirstSeen.from_bytes(server.to_bytes()))
+  }
+
+  single = first_of(size, seed, reports)
+  proof single.ignores_order(reports, merged, all)
+  (single, merged)
+}
+
+fn first_of(size: ByteCount, seed: u64, reports: [Report]) -> FirstSeen {
+  var seen = FirstSeen.new(size, seed)
+  for i, report in reports {
+    invariant seen.holds(reports[..i])
+    invariant seen.size_in_bytes() == size / 64 * 64 and seen.seed() == seed
+
+    seen.report(report.key, report.at)
+  }
+
+  seen
 }

@@ -27,3 +27,12 @@ proof fn outer_is_furthest(side: Side, reference: Tick) {
     if theirs < ours < blank { stamps.larger_is_older(theirs, ours, reference) }
   }
 }
+
+pub proof fn same_ticks_same_block(a: Block, b: Block) {
+  require a.counts_from() == b.counts_from()
+  require every slot: Slot {
+    any exact: Tick? { a.holds(slot, exact) and b.holds(slot, exact) }
+  }
+
+  claim a == b
+}

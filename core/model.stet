@@ -70,3 +70,16 @@ pub proof fn joining(layout: Layout, side: Side, a: [Report], b: [Report], index
   claim layout.furthest(side, a + b, index, slot)
     == side.furthest(layout.furthest(side, a, index, slot), layout.furthest(side, b, index, slot))
 }
+
+// Whether two lists have the same reports, in any order and with any repeats.
+pub spec fn same_reports(a: [Report], b: [Report]) -> Bool {
+  every report in a { b.has(report) } and every report in b { a.has(report) }
+}
+
+pub proof fn order_is_ignored(layout: Layout, side: Side, a: [Report], b: [Report], index: Int) {
+  require same_reports(a, b)
+  claim layout.newest(a, index) == layout.newest(b, index)
+  claim every slot: Slot {
+    layout.furthest(side, a, index, slot) == layout.furthest(side, b, index, slot)
+  }
+}

@@ -40,7 +40,7 @@ pub Mismatch is Shown {
 
 pub fn Table.new(side: Side, size: ByteCount, seed: u64) -> Table {
   claim result.side == side and result.seed == seed
-  claim size - block_bytes < result.size_in_bytes() <= size
+  claim result.size_in_bytes() == size / block_bytes * block_bytes
   claim every key: [u8] { result.bound(key) is none }
   claim result.holds([])
 

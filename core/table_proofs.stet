@@ -41,3 +41,20 @@ proof fn both_merged(a: Table, b: Table, merged: Table, ours: [Report], theirs: 
     model.joining(a.layout(), a.side, ours, theirs, index, slot)
   }
 }
+
+// Nothing but its layout and the set of its reports decides what's in a table.
+pub proof fn same_reports_same_table(a: Table, ours: [Report], b: Table, theirs: [Report]) {
+  require a.side == b.side, a.seed == b.seed, a.size_in_bytes() == b.size_in_bytes()
+  require a.holds(ours), b.holds(theirs), model.same_reports(ours, theirs)
+  claim a == b
+
+  prove every i in 0..a.blocks.size { a.blocks[i] == b.blocks[i] } by {
+    model.order_is_ignored(a.layout(), a.side, ours, theirs, i)
+    prove every slot: Slot {
+      exact = a.layout().furthest(a.side, ours, i, slot)
+      a.blocks[i].holds(slot, exact) and b.blocks[i].holds(slot, exact)
+    }
+
+    block.same_ticks_same_block(a.blocks[i], b.blocks[i])
+  }
+}
