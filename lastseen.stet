@@ -186,6 +186,20 @@ pub proof fn LastSeen.ignores_order(self, ours: [Report], other: LastSeen, their
   table.same_reports_same_table(@table, ours, other.table, theirs)
 }
 
+// Whether each of a key's four cells has had a report after `at`, of that key or of another.
+pub spec fn LastSeen.hides(self, reports: [Report], key: [u8], at: Moment) -> Bool {
+  @table.layout().is_hidden(:last, reports, key, at)
+}
+
+// Times don't creep. Unless it's hidden, a key that wasn't seen after `at` comes to look idle.
+pub proof fn LastSeen.stays_close(self, reports: [Report], key: [u8], at: Moment, now: Moment) {
+  require @holds(reports), not @hides(reports, key, at)
+  require @table.layout().is_all_past(reports, key, now), at <= now
+  claim if @latest(key) is some(latest) { latest <= at + max_error(now - at) }
+
+  table.bound_is_close(@table, reports, key, at, now)
+}
+
 // Whether the first time given for a key is no later than `at`.
 pub spec fn FirstSeen.allows(self, key: [u8], at: Moment) -> Bool {
   @earliest(key) is some(earliest) and earliest <= at
@@ -211,3 +225,21 @@ pub proof fn FirstSeen.ignores_order(self, ours: [Report], other: FirstSeen, the
 
   table.same_reports_same_table(@table, ours, other.table, theirs)
 }
+
+// Whether each of a key's four cells has had a report before `at`, of that key or of another.
+pub spec fn FirstSeen.hides(self, reports: [Report], key: [u8], at: Moment) -> Bool {
+  @table.layout().is_hidden(:first, reports, key, at)
+}
+
+// Times don't creep. Unless it's hidden, a key that wasn't seen before `at` stays close to it.
+pub proof fn FirstSeen.stays_close(self, reports: [Report], key: [u8], at: Moment, now: Moment) {
+  require @holds(reports), not @hides(reports, key, at)
+  require @table.layout().is_all_past(reports, key, now), at <= now
+  claim if @earliest(key) is some(earliest) { earliest >= at - max_error(now - at) }
+
+  table.bound_is_close(@table, reports, key, at, now)
+}
+
+// The most that rounding moves a time of this age, however many reports and merges it has been
+// through.
+pub spec fn max_error(age: Duration) -> Duration { 5m + age / 7 }

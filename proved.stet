@@ -131,3 +131,30 @@ fn first_of(size: ByteCount, seed: u64, reports: [Report]) -> FirstSeen {
 
   seen
 }
+
+// The harm that rounding must never do, worded without cells or hashes. However keys collide, all
+// of them look idle five minutes after the newest report.
+pub proof fn all_keys_go_idle(seen: LastSeen, reports: [Report], key: [u8], newest: Moment) {
+  require seen.holds(reports), every report in reports { report.at <= newest }
+  claim every since: Moment {
+    if since - newest > 5m { seen.is_idle_since(key, since) }
+  }
+
+  seen.stays_close(reports, key, newest, newest)
+}
+
+// In the same way, no key's first time is much before the oldest report.
+pub proof fn no_key_predates_all(
+  seen: FirstSeen,
+  reports: [Report],
+  key: [u8],
+  oldest: Moment,
+  newest: Moment,
+) {
+  require seen.holds(reports),
+    oldest <= newest,
+    every report in reports { oldest <= report.at <= newest }
+  claim if seen.earliest(key) is some(earliest) { oldest - earliest <= 5m + (newest - oldest) / 7 }
+
+  seen.stays_close(reports, key, oldest, newest)
+}

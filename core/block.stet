@@ -185,6 +185,17 @@ pub spec fn Side.furthest(self, a: Tick?, b: Tick?) -> Tick? {
   if @covers(a, b) { a } else { b }
 }
 
+// Whether a bound overshoots a tick, if at all, by less than a seventh of that tick's age.
+pub spec fn Side.is_close(self, bound: Tick?, tick: Tick, now: Tick) -> Bool {
+  outer = bound else return true
+  overshoot = match self {
+    :first => tick - outer
+    :last => outer - tick
+  }
+
+  overshoot <= 0 or 7 * overshoot < now - tick
+}
+
 // Lets other modules' claims read the reference.
 pub spec fn Block.counts_from(self) -> Tick { @reference }
 

@@ -36,3 +36,18 @@ pub proof fn same_ticks_same_block(a: Block, b: Block) {
 
   claim a == b
 }
+
+// A cell that holds nothing further than a tick gives a bound that's close to it.
+pub proof fn cell_is_close(
+  block: Block,
+  side: Side,
+  slot: Slot,
+  exact: Tick?,
+  tick: Tick,
+  now: Tick,
+) {
+  require block.holds(slot, exact), side.covers(tick, exact), block.counts_from() <= now
+  claim side.is_close(block.cell_bound(side, slot), tick, now)
+
+  if exact is some(held) { stamps.error_is_small(held, block.reference) }
+}

@@ -64,6 +64,26 @@ pub spec fn Layout.furthest(self, side: Side, reports: [Report], index: Int, slo
   }
 }
 
+// Whether each of a key's four cells has had a report from further toward the side than `at`. That
+// report may be of the key itself, or of one that shares the cell.
+pub spec fn Layout.is_hidden(self, side: Side, reports: [Report], key: [u8], at: Moment) -> Bool {
+  every lane: Lane {
+    any report in reports {
+      @has_cell(report.key, @block_of(key), @slot_of(key, lane)) and match side {
+        :first => report.at < at
+        :last => report.at > at
+      }
+    }
+  }
+}
+
+// Whether no report to a key's block is later than `now`. Other blocks' reports don't count.
+pub spec fn Layout.is_all_past(self, reports: [Report], key: [u8], now: Moment) -> Bool {
+  every report in reports {
+    if @block_of(report.key) == @block_of(key) { report.at <= now }
+  }
+}
+
 // Two lists of reports give together the further of what each gives alone.
 pub proof fn joining(layout: Layout, side: Side, a: [Report], b: [Report], index: Int, slot: Int) {
   claim layout.newest(a + b, index) == max(layout.newest(a, index), layout.newest(b, index))

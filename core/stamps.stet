@@ -71,12 +71,13 @@ pub proof fn larger_is_older(newer: Stamp, older: Stamp, reference: Tick) {
   claim first_tick(newer, reference) <= last_tick(newer, reference)
 }
 
-// Packing moves a tick by at most a seventh of its age.
+// Packing leaves a tick exact, or moves it by less than a seventh of its age.
 pub proof fn error_is_small(tick: Tick, reference: Tick) {
   require tick <= reference
 
   spec stamp = pack(tick, reference)
-  claim 7 * (last_tick(stamp, reference) - first_tick(stamp, reference)) <= reference - tick
+  spec width = last_tick(stamp, reference) - first_tick(stamp, reference)
+  claim width == 0 or 7 * width < reference - tick
 
   span_is_narrow(stamp, reference)
 }

@@ -6,7 +6,7 @@ import bytes { Bytes }
 import splitmix
 import xxh
 import ./block { Block, Side, Slot, Slots, cell_count, cells_per_key }
-import ./model { Layout }
+import ./model { Lane, Layout }
 import ./ticks { Tick }
 
 const block_bytes = 64

@@ -58,3 +58,38 @@ pub proof fn same_reports_same_table(a: Table, ours: [Report], b: Table, theirs:
     block.same_ticks_same_block(a.blocks[i], b.blocks[i])
   }
 }
+
+// One cell that nothing has pushed past `at` is enough to keep a key's bound close to it.
+pub proof fn bound_is_close(table: Table, reports: [Report], key: [u8], at: Moment, now: Moment) {
+  spec layout = table.layout()
+
+  require table.holds(reports), layout.is_all_past(reports, key, now)
+  require not layout.is_hidden(table.side, reports, key, at)
+
+  claim table.side.is_close(table.bound(key), ticks.containing(at), ticks.containing(now))
+
+  placed_as_modeled(table, key)
+  spec hash = hash_of(key, table.seed)
+  spec index = index_of(hash, table.blocks.size)
+  spec tick = ticks.containing(at)
+  prove every lane: Lane { slots_of(hash)[lane] == layout.slot_of(key, lane) } by { cases lane }
+  prove table.blocks[index].counts_from() <= ticks.containing(now)
+  prove any slot in slots_of(hash) {
+    table.side.covers(tick, layout.furthest(table.side, reports, index, slot))
+  }
+
+  prove every slot in slots_of(hash) {
+    if table.side.covers(tick, layout.furthest(table.side, reports, index, slot)) {
+      table.side.is_close(table.bound(key), tick, ticks.containing(now))
+    }
+  } by {
+    block.cell_is_close(
+      table.blocks[index],
+      table.side,
+      slot,
+      layout.furthest(table.side, reports, index, slot),
+      tick,
+      ticks.containing(now),
+    )
+  }
+}
