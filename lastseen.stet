@@ -49,6 +49,8 @@ pub fn LastSeen.report(edit self, key: [u8], at: Moment) {
     if (old self).holds(earlier) { @holds(earlier + [Report { key, at }]) }
   }
 
+  claim never allocates
+
   @table.report(key, at)
 }
 
@@ -70,6 +72,8 @@ pub fn LastSeen.merge(edit self, other: LastSeen) fails Mismatch {
   claim every ours: [Report], theirs: [Report] {
     if succeeds and (old self).holds(ours) and other.holds(theirs) { @holds(ours + theirs) }
   }
+
+  claim never allocates
 
   @table.merge(other.table)
 }
@@ -121,6 +125,8 @@ pub fn FirstSeen.report(edit self, key: [u8], at: Moment) {
     if (old self).holds(earlier) { @holds(earlier + [Report { key, at }]) }
   }
 
+  claim never allocates
+
   @table.report(key, at)
 }
 
@@ -142,6 +148,8 @@ pub fn FirstSeen.merge(edit self, other: FirstSeen) fails Mismatch {
   claim every ours: [Report], theirs: [Report] {
     if succeeds and (old self).holds(ours) and other.holds(theirs) { @holds(ours + theirs) }
   }
+
+  claim never allocates
 
   @table.merge(other.table)
 }

@@ -37,3 +37,15 @@ test slots_of {
   0x0123_4567_89ab_cdef => [1, 28, 35, 55]
   0x5555_5555_ffff_ffff => [1, 20, 41, 58]
 }
+
+// size_in_bytes only counts blocks, so this measures what they really take.
+test "a table takes the memory that it says, however many keys it has seen" {
+  size = 1 << 16  // The allocator rounds up to whole pages, which this already is.
+  var table = Table.new(each(Side.all), size, 0)
+  empty = bytes.memory_size(table) else panic("a table can be measured")
+  expect size <= empty <= size + 128
+
+  keys = List.filled_by(20_000, id => "key {id}")
+  table.report_all(keys.map(key => Report { key, at: Moment.epoch() }))
+  expect bytes.memory_size(table) == empty
+}
