@@ -47,3 +47,21 @@ test "neither kind of saved table loads as the other" {
   expect LastSeen.from_bytes(saved_first) fails :wrong_kind
   expect FirstSeen.from_bytes(saved_last) fails :wrong_kind
 }
+
+// Returns copies of some data with a byte added, with each byte inverted, and cut at each byte.
+fn damaged_copies(data: [u8]) -> List<List<u8>> {
+  var copies: List<List<u8>> = [concat([data, [0]])]
+  for at in 0..data.size {
+    var changed = copy data
+    changed[at] = ~changed[at]
+    copies.push(changed)
+    copies.push(copy data[..at])
+  }
+
+  copies
+}
+
+test "neither kind of saved table loads once it's damaged" {
+  for data in damaged_copies(saved_first) { expect FirstSeen.from_bytes(data) fails :damaged }
+  for data in damaged_copies(saved_last) { expect LastSeen.from_bytes(data) fails :damaged }
+}
