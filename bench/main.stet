@@ -1,5 +1,5 @@
 // Reports some number of keys over five years, and then checks and times a query for every one.
-// It exits with 1 if any answer is unsafe, or if too few idle keys are found.
+// It exits with 1 if any answer is unsafe, or if too few idle keys or new ones are found.
 
 import lastseen { FirstSeen, LastSeen, Report }
 
@@ -9,6 +9,9 @@ const period = 5 * 365 * day
 
 // A tenth of the keys are seen after this, and each table has 8 bytes for each of those.
 const cutoff = start + period - period / 10
+
+// Likewise, a tenth are seen before this, and the rest count as new.
+const opening = start + period / 10
 
 const batch_size = 1000
 
@@ -60,11 +63,14 @@ fn main() -> u8 {
     }
   })
 
+  var new = 0, found_new = 0
   timed("earliest", count, () => {
     for id in 0..count {
-      if not (first.earliest(key_of(id)) is some(bound) and bound <= time_of(id, count)) {
-        unsafe += 1
-      }
+      at = time_of(id, count)
+      earliest = first.earliest(key_of(id))
+      if not (earliest is some(bound) and bound <= at) { unsafe += 1 }
+      new += Int(at >= opening)
+      found_new += Int(earliest is some(bound) and bound >= opening)
     }
   })
 
@@ -76,7 +82,12 @@ fn main() -> u8 {
   Console.print(
     "{unsafe} unsafe answers, and {found.with_commas()} of {idle.with_commas()} idle keys found"
   )
-  if unsafe == 0 and found * 100 >= idle * 93 and merged == last { 0 } else { 1 }
+  Console.print("{found_new.with_commas()} of {new.with_commas()} new keys found")
+
+  // Fewer new keys are found, about 86%. The opening is years old, so the 77 days after it are
+  // rounded back past it, and those days' keys hide others too.
+  found_enough = found * 100 >= idle * 93 and found_new * 100 >= new * 85
+  if unsafe == 0 and found_enough and merged == last { 0 } else { 1 }
 }
 
 fn usage() -> u8 {
