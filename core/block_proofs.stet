@@ -28,15 +28,6 @@ proof fn outer_is_furthest(side: Side, reference: Tick) {
   }
 }
 
-pub proof fn same_ticks_same_block(a: Block, b: Block) {
-  require a.counts_from() == b.counts_from()
-  require every slot: Slot {
-    any exact: Tick? { a.holds(slot, exact) and b.holds(slot, exact) }
-  }
-
-  claim a == b
-}
-
 // A cell that holds nothing further than a tick gives a bound that's close to it.
 pub proof fn cell_is_close(
   block: Block,

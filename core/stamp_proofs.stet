@@ -6,9 +6,7 @@ proof fn span_is_narrow(stamp: Stamp, reference: Tick) {
   require is_valid(stamp, reference)
 
   spec width = last_tick(stamp, reference) - first_tick(stamp, reference)
-  claim width == 0 or 0 < 7 * width < reference - last_tick(stamp, reference) by {
-    cases level_of(stamp)
-  }
+  claim width == 0 or 0 < 7 * width < reference - last_tick(stamp, reference)
 }
 
 // All the ticks that share a stamp still share one at any later reference.

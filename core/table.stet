@@ -6,7 +6,7 @@ import bytes { Bytes }
 import splitmix
 import xxh
 import ./block { Block, Side, Slot, Slots, cell_count, cells_per_key }
-import ./model { Lane, Layout }
+import ./model { Layout }
 import ./ticks { Tick }
 
 const block_bytes = 64
@@ -84,7 +84,6 @@ pub fn Table.report_all(edit self, reports: [Report]) {
       if (old self).holds(earlier) { @holds(earlier + reports[..i + 1]) }
     } by {
       one_more(was, self, earlier + reports[..i], report)
-      prove earlier + reports[..i + 1] == earlier + reports[..i] + [report]
     }
   }
 }
@@ -111,11 +110,6 @@ pub fn Table.merge(edit self, other: Table) fails Mismatch {
   if @seed != other.seed { fail :different_seeds }
   for index, block in other.blocks {
     invariant every i in 0..index { @blocks[i].covers(@side, other.blocks[i]) }
-    invariant every i in 0..index {
-      @blocks[i].is_merge_of(@side, (old @blocks)[i], other.blocks[i])
-    }
-
-    invariant every i in index..@blocks.size { @blocks[i] == (old @blocks)[i] }
 
     @blocks[index].merge(@side, block)
   }

@@ -6,18 +6,16 @@ part of table
 proof fn placed_as_modeled(table: Table, key: [u8]) {
   spec hash = hash_of(key, table.seed)
   claim table.layout().block_of(key) == index_of(hash, table.blocks.size)
+  claim every lane in 0..4 { table.layout().slot_of(key, lane) == slots_of(hash)[lane] }
   claim every index in 0..table.blocks.size {
     every slot: Slot {
       table.layout().has_cell(key, index, slot)
         == (index == index_of(hash, table.blocks.size) and slots_of(hash).has(slot))
     }
   }
-
-  prove every lane in 0..4 { slots_of(hash)[lane] == table.layout().slot_of(key, lane) } by {
-    cases lane
-  }
 }
 
+// Writing a report's cells gives the table that the model has with that report added.
 proof fn one_more(was: Table, table: Table, earlier: [Report], report: Report) {
   require was.holds(earlier)
   require table.follows(was, hash_of(report.key, was.seed), ticks.containing(report.at))
@@ -26,6 +24,7 @@ proof fn one_more(was: Table, table: Table, earlier: [Report], report: Report) {
   placed_as_modeled(was, report.key)
 }
 
+// Merging block by block gives the table that the model has with both lists of reports.
 proof fn both_merged(a: Table, b: Table, merged: Table, ours: [Report], theirs: [Report]) {
   require a.holds(ours), b.holds(theirs)
   require a.side == b.side == merged.side, a.layout() == b.layout() == merged.layout()
@@ -50,12 +49,6 @@ pub proof fn same_reports_same_table(a: Table, ours: [Report], b: Table, theirs:
 
   prove every i in 0..a.blocks.size { a.blocks[i] == b.blocks[i] } by {
     model.order_is_ignored(a.layout(), a.side, ours, theirs, i)
-    prove every slot: Slot {
-      exact = a.layout().furthest(a.side, ours, i, slot)
-      a.blocks[i].holds(slot, exact) and b.blocks[i].holds(slot, exact)
-    }
-
-    block.same_ticks_same_block(a.blocks[i], b.blocks[i])
   }
 }
 
@@ -68,28 +61,24 @@ pub proof fn bound_is_close(table: Table, reports: [Report], key: [u8], at: Mome
 
   claim table.side.is_close(table.bound(key), ticks.containing(at), ticks.containing(now))
 
-  placed_as_modeled(table, key)
-  spec hash = hash_of(key, table.seed)
-  spec index = index_of(hash, table.blocks.size)
+  spec index = index_of(hash_of(key, table.seed), table.blocks.size)
+  spec slots = slots_of(hash_of(key, table.seed))
   spec tick = ticks.containing(at)
-  prove every lane: Lane { slots_of(hash)[lane] == layout.slot_of(key, lane) } by { cases lane }
-  prove table.blocks[index].counts_from() <= ticks.containing(now)
-  prove any slot in slots_of(hash) {
+  spec today = ticks.containing(now)
+  placed_as_modeled(table, key)
+  prove table.blocks[index].counts_from() <= today
+
+  // One of the key's cells has nothing past the tick, and any such cell makes the bound close.
+  prove any slot in slots {
     table.side.covers(tick, layout.furthest(table.side, reports, index, slot))
   }
 
-  prove every slot in slots_of(hash) {
+  prove every slot in slots {
     if table.side.covers(tick, layout.furthest(table.side, reports, index, slot)) {
-      table.side.is_close(table.bound(key), tick, ticks.containing(now))
+      table.side.is_close(table.bound(key), tick, today)
     }
   } by {
-    block.cell_is_close(
-      table.blocks[index],
-      table.side,
-      slot,
-      layout.furthest(table.side, reports, index, slot),
-      tick,
-      ticks.containing(now),
-    )
+    spec exact = layout.furthest(table.side, reports, index, slot)
+    block.cell_is_close(table.blocks[index], table.side, slot, exact, tick, today)
   }
 }
