@@ -42,7 +42,7 @@ demo/main.stet is a cleanup job that merges the tables of two servers.
 |-|-|
 | `new(size_in_bytes, seed = 0)` | Makes an empty table. The size is at least 64, and is rounded down to a multiple of 64. `size_in_bytes()` and `seed()` read them back. |
 | `report(key, at)` | Records a sighting. A key is any text or bytes, such as `u64(id).le_bytes()`. Any `Moment` is accepted, in any order. |
-| `report_all(reports)` | Does the same for a list of `Report { key, at }`, about four times as fast on a large table. |
+| `report_all(reports)` | Does the same for a list of `Report { key, at }`, about four times as fast on a large table. It takes 8 bytes for each report while it runs. |
 | `merge(other)` | Adds another table's reports. It fails, and changes nothing, if the sizes or seeds differ. |
 | `to_bytes()`, `from_bytes(data)` | Saves and loads a table, using memory for a whole copy of it. Loading refuses damaged bytes, and the other kind of table. |
 
@@ -52,16 +52,18 @@ it's created, and merge every server's table before you ask.
 ## Choosing a size
 Keys share cells, so an active key can hide an idle one. For a `LastSeen`, only the keys that were
 active since the moment you ask about count, and any number of older ones cost nothing. For a
-`FirstSeen`, it's the keys that were seen before that moment, which is usually many more.
+`FirstSeen`, it's the keys that were seen before that moment, which is usually many more. Keys
+that are close enough to the moment to be rounded past it count too.
 
-| Bytes for each such key | Idle keys that are hidden |
+| Bytes for each such key | Other keys that are hidden |
 |-:|-:|
 | 4 | 21% |
 | 8 | 4% |
 | 16 | 0.7% |
 
 The same keys hide each other in every table of one size and seed, so asking again won't find them.
-A table with another seed hides different ones, but it too needs every report since that moment.
+A table with another seed hides a different set, which overlaps by chance, but it too needs every
+report since that moment.
 
 ## How it works
 A key is hashed to four one-byte cells in one 64-byte block. Each cell keeps the latest (or earliest)
@@ -78,18 +80,42 @@ On one core, a billion keys in an 800 MB table took 57 ns each through `report_a
 slow/billion_keys.sh repeats that run.
 
 ## What's proved
-For every key, moment and size of table:
-- The last time given is never earlier than a reported time, and the first time is never later.
-- A key that's declared idle since a moment has no report at or after it.
-- Those stay true through any later reports, coarsening, merges, saves and loads (proved.stet). A
-  merge also keeps the other table's bounds, and succeeds exactly when the sizes and seeds match.
-- A new table has no time for any key, and its size never changes.
+For both tables, and every key, moment, seed and size:
+- **Answers are safe.** The last time given is never earlier than a reported time, and the first
+  time is never later. A key that's declared idle since a moment has no report at or after it.
+- **They stay safe** through any later reports, coarsening, merges, saves and loads. A merge also
+  keeps the other table's bounds. It succeeds exactly when the sizes and seeds match, and otherwise
+  changes nothing.
+- **Order changes no answer.** Tables of one size and seed that have had the same reports are equal,
+  however those were ordered, repeated, batched or split between merged tables.
+- **Times don't creep.** A key's time is out by at most five minutes and a seventh of its age at its
+  block's newest report, unless the key is hidden. That takes a later report in every one of its
+  four cells, or for a `FirstSeen`, an earlier one.
+- **Even a hidden key is bounded.** Every key is idle since any moment that's over five minutes
+  after the table's newest report. No first time is before the oldest report by more than that
+  report's rounding.
+- A key's cells are chosen by XXH64 of the whole key and the whole seed, as core/model.stet says.
+- A new table has no time for any key. Its size and seed never change, and `report` and `merge`
+  allocate no memory.
 - A saved table loads as an equal one.
-- Packing a five-minute step into a cell moves it by at most a seventh of its age, and repacking it
-  as the reference advances gives the same byte as packing it once.
 - No call panics, given a size of at least 64 and enough memory.
 
+The claims are in lastseen.stet, and proved.stet joins them up over a table's life.
+
+**Where the proofs stop.** Those about order and about how loose an answer is cover the tables that
+come from `new` by reports, merges, saves and loads. Forged bytes can load as a table with any times
+in it, though later reports to that table are still safe. The proofs rely on the claims of Stet's
+own libraries for hashing and saving, and they're about one version of this package.
+
 ## What's only tested
-- That a table's answers are close as well as safe, and how many idle keys are hidden.
-- That the order of reports, repeats, batching and merging make no difference to any answer.
-- That damaged bytes are refused. The checksum catches accidents, and not forgery.
+- How many keys are hidden, in both tables, with short keys and with long paths that have a common
+  start or end. Also that each bit of the seed changes which ones. Someone who knows the seed can
+  choose keys that hide another.
+- That tables of both kinds that the first version saved still load and mean the same, and that the
+  hashes are those of xxHash's C library.
+- That damaged bytes, and the other kind of table, are refused. The checksum catches accidents, and
+  not forgery.
+- That a table takes as much memory as `size_in_bytes()` says, and that the newest 80 minutes are
+  kept in five-minute steps.
+
+The size given to `new`, and the contents of a table that's loaded, are checked at run time.
