@@ -6,6 +6,7 @@ import time
 
 const day = 24h
 const now = Moment.from_seconds(1_798_761_600)  // The start of 2027
+const cutoff = now - 180 * day
 
 data Visit { file: Str, days_ago: Int }
 
@@ -20,6 +21,12 @@ fn server_with(visits: [Visit]) -> Server {
   }
 
   server
+}
+
+fn Server.can_delete(self, file: Str) -> Bool {
+  // A table only knows what it was told, and this file may have been made a minute ago.
+  if @first.earliest(file) is none or @last.latest(file) is none { return false }
+  @last.is_idle_since(file, cutoff)
 }
 
 fn date_of(moment: Moment) -> Text { time.format(moment).first_bytes(10) }
@@ -38,12 +45,11 @@ fn main() {
   east.last.merge(west.last)
 
   for file in ["budget.xls", "logo.png", "new.txt"] {
+    verdict = if east.can_delete(file) { "delete" } else { "keep" }
     if east.first.earliest(file) is some(from) and east.last.latest(file) is some(to) {
-      verdict = if east.last.is_idle_since(file, now - 180 * day) { "delete" } else { "keep" }
       Console.print("{verdict} {file}: only opened from {date_of(from)} to {date_of(to)}")
     } else {
-      // A table only knows what it was told, and this file may have been made a minute ago.
-      Console.print("keep {file}: never reported")
+      Console.print("{verdict} {file}: never reported")
     }
   }
 }
