@@ -10,3 +10,10 @@ test "only the file that's idle on both servers is deleted" {
     "keep new.txt: never reported",
   ]
 }
+
+test "a new file is kept, though old ones have filled the cells that it shares" {
+  names = List.filled_by(5000, id => "old {id}.txt")
+  server = server_with(names.map(file => Visit { file, days_ago: 400 }))
+  expect server.can_delete("old 0.txt")
+  expect not server.can_delete("new.txt")
+}
