@@ -8,6 +8,7 @@ const day = 24h
 const now = Moment.from_seconds(1_798_761_600)  // The start of 2027
 const cutoff = now - 180 * day
 
+data File { name: Str, made: Moment }
 data Visit { file: Str, days_ago: Int }
 
 type Server { first: FirstSeen = FirstSeen.new(4096), last: LastSeen = LastSeen.new(4096) }
@@ -23,10 +24,13 @@ fn server_with(visits: [Visit]) -> Server {
   server
 }
 
-fn Server.can_delete(self, file: Str) -> Bool {
+fn Server.can_delete(self, file: File) -> Bool {
+  // Whatever the tables hold, a file that was made or opened since the cutoff is kept.
+  claim if result { file.made < cutoff and not @last.allows(file.name, cutoff) }
+
   // A table only knows what it was told, and this file may have been made a minute ago.
-  if @first.earliest(file) is none or @last.latest(file) is none { return false }
-  @last.is_idle_since(file, cutoff)
+  if @first.earliest(file.name) is none or @last.latest(file.name) is none { return false }
+  @last.is_idle_since(file.name, cutoff)
 }
 
 fn date_of(moment: Moment) -> Text { time.format(moment).first_bytes(10) }
@@ -44,12 +48,18 @@ fn main() {
   east.first.merge(west.first)
   east.last.merge(west.last)
 
-  for file in ["budget.xls", "logo.png", "new.txt"] {
+  files = [
+    File { name: "budget.xls", made: now - 900 * day },
+    File { name: "logo.png", made: now - 300 * day },
+    File { name: "new.txt", made: now - 1m },
+  ]
+
+  for file in files {
     verdict = if east.can_delete(file) { "delete" } else { "keep" }
-    if east.first.earliest(file) is some(from) and east.last.latest(file) is some(to) {
-      Console.print("{verdict} {file}: only opened from {date_of(from)} to {date_of(to)}")
+    if east.first.earliest(file.name) is some(from) and east.last.latest(file.name) is some(to) {
+      Console.print("{verdict} {file.name}: only opened from {date_of(from)} to {date_of(to)}")
     } else {
-      Console.print("{verdict} {file}: never reported")
+      Console.print("{verdict} {file.name}: never reported")
     }
   }
 }

@@ -14,6 +14,6 @@ test "only the file that's idle on both servers is deleted" {
 test "a new file is kept, though old ones have filled the cells that it shares" {
   names = List.filled_by(5000, id => "old {id}.txt")
   server = server_with(names.map(file => Visit { file, days_ago: 400 }))
-  expect server.can_delete("old 0.txt")
-  expect not server.can_delete("new.txt")
+  expect server.can_delete(File { name: "old 0.txt", made: now - 400 * day })
+  expect not server.can_delete(File { name: "new.txt", made: now - 1m })
 }
