@@ -31,12 +31,12 @@ demo/main.stet is a cleanup job that merges the tables of two servers.
 
 | `LastSeen` | What it does |
 |-|-|
-| `latest(key)` | Returns the latest that the key could have been seen, or none if it never was. |
+| `latest(key)` | Returns the latest that the key could have been seen, or none if it certainly never was. |
 | `is_idle_since(key, moment)` | Returns true only if the key wasn't seen at or after that moment. |
 
 | `FirstSeen` | What it does |
 |-|-|
-| `earliest(key)` | Returns the earliest that the key could have been seen, or none if it never was. |
+| `earliest(key)` | Returns the earliest that the key could have been seen, or none if it certainly never was. |
 
 | Both | What it does |
 |-|-|
@@ -46,8 +46,13 @@ demo/main.stet is a cleanup job that merges the tables of two servers.
 | `merge(other)` | Adds another table's reports. It fails, and changes nothing, if the sizes or seeds differ. |
 | `to_bytes()`, `from_bytes(data)` | Saves and loads a table, using memory for a whole copy of it. Loading refuses damaged bytes, and the other kind of table. |
 
-**A table only knows what it's told.** A key that was never reported is idle. So report a thing when
-it's created, and merge every server's table before you ask.
+**A table only knows what it's told.** A key that was never reported usually looks idle, and once a
+table has seen many keys, it usually has a first and last time too. So having a time doesn't show
+that a key was reported. Before you delete anything:
+- Report each thing when it's created, or check its age yourself, as the demo does.
+- Merge every server's table, and remember that a saved one lacks the reports that came after it.
+- Only ask about a moment since which the table has had every report. One that was started last
+  week says that a key last used ten days ago has been idle for months.
 
 ## Choosing a size
 Keys share cells, so an active key can hide an idle one. For a `LastSeen`, only the keys that were

@@ -78,7 +78,8 @@ pub fn LastSeen.merge(edit self, other: LastSeen) fails Mismatch {
   @table.merge(other.table)
 }
 
-// Returns the latest that a key could have been seen, or none if it certainly never was.
+// Returns the latest that a key could have been seen, or none if it certainly never was. A key that
+// was never reported can have a time too, from others that share its cells.
 pub fn LastSeen.latest(self, key: [u8]) -> Moment? { ticks.end_of(try @table.bound(key)) }
 
 // Returns true only if the key wasn't seen at or after `since`. False means that it may have been.
@@ -154,7 +155,8 @@ pub fn FirstSeen.merge(edit self, other: FirstSeen) fails Mismatch {
   @table.merge(other.table)
 }
 
-// Returns the earliest that a key could have been seen, or none if it certainly never was.
+// Returns the earliest that a key could have been seen, or none if it certainly never was. A key
+// that was never reported can have a time too, from others that share its cells.
 pub fn FirstSeen.earliest(self, key: [u8]) -> Moment? { ticks.start_of(try @table.bound(key)) }
 
 // Returns the table as bytes to store or send, which are a little larger than it is.

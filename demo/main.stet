@@ -1,5 +1,5 @@
-// A cleanup job. Two servers each note when files are opened, and the job merges their tables to
-// find the files that nobody has opened for 180 days.
+// A cleanup job. For years, two servers have each noted when files are opened. The job merges their
+// tables to find the files that are over 180 days old, and that nobody has opened in that time.
 
 import lastseen { FirstSeen, LastSeen }
 import time
@@ -28,9 +28,9 @@ fn Server.can_delete(self, file: File) -> Bool {
   // Whatever the tables hold, a file that was made or opened since the cutoff is kept.
   claim if result { file.made < cutoff and not @last.allows(file.name, cutoff) }
 
-  // A table only knows what it was told, and this file may have been made a minute ago.
-  if @first.earliest(file.name) is none or @last.latest(file.name) is none { return false }
-  @last.is_idle_since(file.name, cutoff)
+  // The tables can't tell a new file from an old one. A file that was never reported may look idle,
+  // and may even have a time, from others that share its cells.
+  file.made < cutoff and @last.is_idle_since(file.name, cutoff)
 }
 
 fn date_of(moment: Moment) -> Text { time.format(moment).first_bytes(10) }

@@ -17,3 +17,9 @@ test "a new file is kept, though old ones have filled the cells that it shares" 
   expect server.can_delete(File { name: "old 0.txt", made: now - 400 * day })
   expect not server.can_delete(File { name: "new.txt", made: now - 1m })
 }
+
+test "a file that was never opened is deleted only if it was made before the cutoff" {
+  server = server_with([])
+  expect server.can_delete(File { name: "draft.txt", made: cutoff - 1us })
+  expect not server.can_delete(File { name: "draft.txt", made: cutoff })
+}
