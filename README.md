@@ -45,6 +45,7 @@ demo/main.stet is a cleanup job that merges the tables of two servers.
 | `report_all(reports)` | Does the same for a list of `Report { key, at }`, about four times as fast on a large table. It takes 8 bytes for each report while it runs. |
 | `merge(other)` | Adds another table's reports. It fails, and changes nothing, if the sizes or seeds differ. |
 | `to_bytes()`, `from_bytes(data)` | Saves and loads a table, using memory for a whole copy of it. Loading refuses damaged bytes, and the other kind of table. |
+| `a == b` | Tells whether two tables have the same size, seed and contents. |
 
 **A table only knows what it's told.** A key that was never reported usually looks idle, and once a
 table has seen many keys, it usually has a first and last time too. So having a time doesn't show

@@ -27,6 +27,8 @@ pub type LoadError = saved.LoadError
 // Bounds when each key was last seen.
 pub type LastSeen { table: Table } where table.side == :last
 
+pub LastSeen is Equal
+
 // Allow about 8 bytes for each key that's active in the period you'll ask about. The seed chooses
 // which keys share cells.
 pub fn LastSeen.new(size_in_bytes: ByteCount, seed: u64 = 0) -> LastSeen {
@@ -103,6 +105,8 @@ pub fn LastSeen.from_bytes(data: [u8]) -> LastSeen fails LoadError {
 
 // Bounds when each key was first seen.
 pub type FirstSeen { table: Table } where table.side == :first
+
+pub FirstSeen is Equal
 
 // Allow about 8 bytes for each key that was seen before the moment you'll ask about. The seed
 // chooses which keys share cells.

@@ -22,7 +22,7 @@ const blank: u8 = 255
 pub type Block { reference: Tick, cells: [u8; cell_count] }
   claim every cell in @cells { is_valid(cell, @reference) }
 
-pub Block is Bytes
+pub Block is Bytes, Equal
 
 pub fn Block.new() -> Block {
   claim every side: Side, slot: Slot { result.cell_bound(side, slot) is none }

@@ -22,7 +22,7 @@ pub type ByteCount = Size where it >= block_bytes
 pub type Table { pub readonly side: Side, pub readonly seed: u64, blocks: List<Block> }
   where blocks.size > 0
 
-pub Table is Bytes
+pub Table is Bytes, Equal
 
 pub data Report { key: [u8], at: Moment }
 

@@ -86,3 +86,12 @@ test "merged tables equal one that had all of their reports" (seed: u64, a: u8, 
   last.merge(their_last)
   expect (first, last) == tables_of(ours + theirs, 256)
 }
+
+test "tables that differ in size, seed or contents aren't equal" {
+  (first, last) = tables_of([Sighting { key: "heron", at: start }], 64)
+  expect first != FirstSeen.new(64) and last != LastSeen.new(64)
+
+  (size, seed) = each((128, u64(0)), (64, u64(1)))
+  expect FirstSeen.new(size, seed) != FirstSeen.new(64)
+  expect LastSeen.new(size, seed) != LastSeen.new(64)
+}
