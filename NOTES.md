@@ -7,6 +7,15 @@
   clock would blur every key for good. So there's no call to read or advance it.
 - **How fine should recent times be?** The spec only speaks of months. Times are kept to five
   minutes at best, which lets one byte cover every time that a `Moment` can hold.
+- **Should a table know when it started?** It doesn't, so a new or replaced one says that nearly
+  every key has been idle for months, and it's up to the caller not to ask. `new` could take a start
+  time, and no key would be idle since before it. That would change the calls and the saved form.
+- **Should times far in the future be refused?** Any time is accepted. Answers stay safe, but 50,000
+  reports from 70 years ahead left an 800 KB table finding 2% of its idle keys in place of 96%, and
+  that can't be undone. To refuse them, `report` would need the present time, and could fail.
+- **Can people who choose keys be hostile?** They can keep an idle key from looking idle, even
+  without knowing the seed. A keyed hash such as SipHash would stop that, but it's slower, and
+  tables that are already saved would still need XXH64.
 
 ## Rules that must always hold
 1. The last time given for a key is never earlier than a time that I reported for it.

@@ -71,6 +71,9 @@ The same keys hide each other in every table of one size and seed, so asking aga
 A table with another seed hides a different set, which overlaps by chance, but it too needs every
 report since that moment.
 
+Someone who chooses keys can hide one on purpose, and so keep it from being cleaned up. A secret
+seed doesn't prevent that, since keys of 64 bytes or more can be made to collide under every seed.
+
 ## How it works
 A key is hashed to four one-byte cells in one 64-byte block. Each cell keeps the latest (or earliest)
 time written to it, and a query takes the tightest of the four.
@@ -78,8 +81,10 @@ time written to it, and a query takes the tightest of the four.
 A cell counts back from its block's reference point, which is the latest time reported to that
 block. The newest 80 minutes are kept in five-minute steps, and the steps double as times get older.
 Rounding adds at most five minutes and a seventh of a time's age, or about two weeks at six months.
-A report from far in the future makes the keys in its block coarse for good, so they may not look
-idle again. No other block is affected.
+
+**Check times against your own clock before you report them.** A report from far in the future makes
+the keys in its block coarse for good, so they may not look idle again. One report only affects one
+block, but a server with a broken clock soon reaches them all, and a merge passes the damage on.
 
 On one core, a billion keys in an 800 MB table took 57 ns each through `report_all`, 244 ns through
 `report` and 105 ns to query. A tenth were active, and 95% of the rest were found to be idle.
@@ -98,8 +103,8 @@ For both tables, and every key, moment, seed and size:
   block's newest report, unless the key is hidden. That takes a later report in every one of its
   four cells, or for a `FirstSeen`, an earlier one.
 - **Even a hidden key is bounded.** Every key is idle since any moment that's over five minutes
-  after the table's newest report. No first time is before the oldest report by more than that
-  report's rounding.
+  after the table's newest report. No first time is before the table's oldest report by more than
+  five minutes and a seventh of the time from that report to the newest.
 - A key's cells are chosen by XXH64 of the whole key and the whole seed, as core/model.stet says.
 - A new table has no time for any key. Its size and seed never change, and `report` and `merge`
   allocate no memory.
@@ -115,8 +120,7 @@ own libraries for hashing and saving, and they're about one version of this pack
 
 ## What's only tested
 - How many keys are hidden, in both tables, with short keys and with long paths that have a common
-  start or end. Also that each bit of the seed changes which ones. Someone who knows the seed can
-  choose keys that hide another.
+  start or end. Also that each bit of the seed changes which ones.
 - That tables of both kinds that the first version saved still load and mean the same, and that the
   hashes are those of xxHash's C library.
 - That damaged bytes, and the other kind of table, are refused. The checksum catches accidents, and
