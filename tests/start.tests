@@ -1,0 +1,20 @@
+// Checks that a LastSeen says nothing about the time before it began.
+
+import lastseen { LastSeen }
+
+const day = 24h
+const christmas = Moment.from_seconds(1_798_156_800)  // 2026-12-25
+
+test "a table that's a week old calls no key idle for 180 days" {
+  now = christmas + 7 * day
+  var seen = LastSeen.new(1_000_000)
+
+  // Each key was last used in the past 180 days, but the table only heard of the last week's uses.
+  ids = List.filled_by(100_000, id => id)
+  for id in ids {
+    at = now - 180 * day / ids.size * id
+    if at >= christmas { seen.report("key {id}", at) }
+  }
+
+  expect ids.count(id => seen.is_idle_since("key {id}", now - 180 * day)) == 0
+}
