@@ -24,29 +24,36 @@ pub type Mismatch = table.Mismatch
 // Why bytes can't be loaded: `:damaged`, `:not_a_table` or `:wrong_kind`.
 pub type LoadError = saved.LoadError
 
+// The start of a LastSeen that has its server's whole history.
+pub const earliest_moment: Moment = ticks.earliest_moment
+
 // Bounds when each key was last seen.
-pub type LastSeen { table: Table } where table.side == :last
+pub type LastSeen { table: Table, start: Moment } where table.side == :last
 
 pub LastSeen is Equal
 
-// Allow about 8 bytes for each key that's active in the period you'll ask about. The seed chooses
-// which keys share cells.
-pub fn LastSeen.new(size_in_bytes: ByteCount, seed: u64 = 0) -> LastSeen {
+// Allow about 8 bytes for each key that's active in the period you'll ask about. The start is the
+// moment since which the server's sightings have all been recorded. The seed chooses which keys
+// share cells.
+pub fn LastSeen.new(size_in_bytes: ByteCount, start: Moment, seed: u64 = 0) -> LastSeen {
   claim result.size_in_bytes() == size_in_bytes / 64 * 64 and result.seed() == seed
+  claim result.start() == start
   claim every key: [u8] { result.latest(key) is none }
   claim result.holds([])
 
-  LastSeen { table: Table.new(:last, size_in_bytes, seed) }
+  LastSeen { table: Table.new(:last, size_in_bytes, seed), start }
 }
 
 pub fn LastSeen.size_in_bytes(self) -> Int { @table.size_in_bytes() }
 
 pub fn LastSeen.seed(self) -> u64 { @table.seed }
 
+pub fn LastSeen.start(self) -> Moment { @start }
+
 // Records that a key was seen. Reports can come in any order, and repeating one changes nothing.
 pub fn LastSeen.report(edit self, key: [u8], at: Moment) {
   claim @allows(key, at)
-  claim @keeps(old self)
+  claim @keeps(old self) and @start() == old @start()
   claim every earlier: [Report] {
     if (old self).holds(earlier) { @holds(earlier + [Report { key, at }]) }
   }
@@ -59,7 +66,7 @@ pub fn LastSeen.report(edit self, key: [u8], at: Moment) {
 // Does what calling `report` on each would, and is faster on a table that doesn't fit in the cache.
 pub fn LastSeen.report_all(edit self, reports: [Report]) {
   claim every report in reports { @allows(report.key, report.at) }
-  claim @keeps(old self)
+  claim @keeps(old self) and @start() == old @start()
   claim every earlier: [Report] {
     if (old self).holds(earlier) { @holds(earlier + reports) }
   }
@@ -96,11 +103,12 @@ pub fn LastSeen.is_idle_since(self, key: [u8], since: Moment) -> Bool {
 pub fn LastSeen.to_bytes(self) -> List<u8> {
   claim LastSeen.from_bytes(result) == self
 
-  saved.encode(@table)
+  saved.encode(@table, @start)
 }
 
 pub fn LastSeen.from_bytes(data: [u8]) -> LastSeen fails LoadError {
-  LastSeen { table: saved.decode(data, :last) }
+  (loaded, start) = saved.decode(data, :last)
+  LastSeen { table: loaded, start }
 }
 
 // Bounds when each key was first seen.
@@ -167,11 +175,11 @@ pub fn FirstSeen.earliest(self, key: [u8]) -> Moment? { ticks.start_of(try @tabl
 pub fn FirstSeen.to_bytes(self) -> List<u8> {
   claim FirstSeen.from_bytes(result) == self
 
-  saved.encode(@table)
+  saved.encode(@table, earliest_moment)
 }
 
 pub fn FirstSeen.from_bytes(data: [u8]) -> FirstSeen fails LoadError {
-  FirstSeen { table: saved.decode(data, :first) }
+  FirstSeen { table: saved.decode(data, :first).0 }
 }
 
 // Whether the last time given for a key is no earlier than `at`.
@@ -191,9 +199,11 @@ pub spec fn LastSeen.keeps(self, other: LastSeen) -> Bool {
 // Whether a table has had these reports and no others, and has rounded each of them only once.
 pub spec fn LastSeen.holds(self, reports: [Report]) -> Bool { @table.holds(reports) }
 
-// Tables that have had the same reports are equal, in whatever order and however they were merged.
+// Tables that have the same start and have had the same reports are equal, in whatever order and
+// however they were merged.
 pub proof fn LastSeen.ignores_order(self, ours: [Report], other: LastSeen, theirs: [Report]) {
   require @size_in_bytes() == other.size_in_bytes(), @seed() == other.seed()
+  require @start() == other.start()
   require @holds(ours), other.holds(theirs), model.same_reports(ours, theirs)
   claim self == other
 

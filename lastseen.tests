@@ -4,7 +4,7 @@ const day = 24h
 const start = Moment.from_seconds(1_767_225_600)  // The start of 2026
 
 test "a recent key is bounded to five minutes, whatever order its reports came in" {
-  var seen = LastSeen.new(1024)
+  var seen = LastSeen.new(1024, earliest_moment)
   for minutes in [7, 21, 2] { seen.report("heron", start + 1m * minutes) }
   expect seen.latest("heron") == start + 25m - 1us
   expect seen.is_idle_since("heron", start + 25m)
@@ -12,19 +12,19 @@ test "a recent key is bounded to five minutes, whatever order its reports came i
 }
 
 test "a key that was never reported is idle" {
-  var seen = LastSeen.new(1024)
+  var seen = LastSeen.new(1024, earliest_moment)
   seen.report("heron", start)
   expect seen.latest("otter") is none and seen.is_idle_since("otter", start - 1000 * day)
 }
 
 test "a key isn't idle since the very moment that it was seen" (key: List<u8>, at: Moment) {
-  var seen = LastSeen.new(64)
+  var seen = LastSeen.new(64, earliest_moment)
   seen.report(key, at)
   expect not seen.is_idle_since(key, at)
 }
 
 test "an idle key comes to look idle, while its neighbor stays busy" {
-  var seen = LastSeen.new(64)
+  var seen = LastSeen.new(64, earliest_moment)
   seen.report("heron", start)
   for step in 0..=180 * 24 * 12 { seen.report("otter", start + 5m * step) }
   expect seen.is_idle_since("heron", start + 15 * day)
@@ -33,7 +33,7 @@ test "an idle key comes to look idle, while its neighbor stays busy" {
 }
 
 test "a report from a broken clock only blurs the keys in its own block" {
-  var seen = LastSeen.new(64 * 1000)
+  var seen = LastSeen.new(64 * 1000, earliest_moment)
   for id in 0..1000 { seen.report("key {id}", start) }
   seen.report("broken", start + 8000 * 365 * day)
 
@@ -43,7 +43,8 @@ test "a report from a broken clock only blurs the keys in its own block" {
 }
 
 test "the size is rounded down to whole blocks" {
-  expect LastSeen.new(64).size_in_bytes() == 64 and LastSeen.new(1000).size_in_bytes() == 960
+  expect LastSeen.new(64, earliest_moment).size_in_bytes() == 64
+    and LastSeen.new(1000, earliest_moment).size_in_bytes() == 960
 }
 
 test "a key's first time moves back when an older report arrives late" {
@@ -64,7 +65,7 @@ test "a first time doesn't creep back while its key stays busy" {
 test "one block can hold both ends of time" {
   dawn = Moment.checked_from_micros(-(1 << 59)) else panic("it's in range")
   dusk = Moment.checked_from_micros(1 << 59) else panic("it's in range")
-  var first = FirstSeen.new(64), last = LastSeen.new(64)
+  var first = FirstSeen.new(64), last = LastSeen.new(64, earliest_moment)
   for at in each([dawn, dusk], [dusk, dawn]) {
     first.report("", at)
     last.report("", at)
@@ -74,7 +75,7 @@ test "one block can hold both ends of time" {
 }
 
 test "a merge keeps what either table saw" {
-  var east = LastSeen.new(64), west = LastSeen.new(64)
+  var east = LastSeen.new(64, earliest_moment), west = LastSeen.new(64, earliest_moment)
   east.report("heron", start)
   west.report("heron", start + 10m)
   west.report("otter", start - 10m)
@@ -109,14 +110,14 @@ test "a table saved by the first version still means the same" {
     + "0cffffffffffffff00ffffff66ffffffffffffffffffffffffffff0cffffffffffff00ffffff0cffffffffff"
     + "ffffff00ffffffffff1bc0e25980074b22c887"
 
-  var seen = LastSeen.new(128, seed: 7)
+  var seen = LastSeen.new(128, earliest_moment, seed: 7)
   seen.report("heron", start)
   seen.report("otter", start - 100 * day)
   seen.report("kingfisher", start - 1h)
   expect LastSeen.from_bytes(codec.from_hex(hex) else panic("it's hex")) == seen
 
   // Three keys barely test the choice of block, so this also pins the checksum of a fuller table.
-  var fuller = LastSeen.new(64 * 13)
+  var fuller = LastSeen.new(64 * 13, earliest_moment)
   for id in 0..100 { fuller.report("key {id}", start + day * id) }
   expect codec.hex(fuller.to_bytes().last_items(4)) == "0a0b3c2c"
 }

@@ -2,7 +2,7 @@
 // only here for its proofs, and users can't import it.
 
 import ./core/model { same_reports }
-import ./lastseen { ByteCount, FirstSeen, LastSeen, Report }
+import ./lastseen { ByteCount, FirstSeen, LastSeen, Report, earliest_moment }
 
 // Everything that can change a table.
 pub type Step<T> = report(Report) | report_all([Report]) | merge(T) | save_and_load
@@ -58,7 +58,7 @@ pub fn last_ignores_order(
   claim succeeds and every key: [u8] { result.0.latest(key) == result.1.latest(key) }
 
   all = servers.flat_map(batch => batch)
-  var merged = LastSeen.new(size, seed)
+  var merged = LastSeen.new(size, earliest_moment, seed)
   for i, batch in servers {
     spec done = servers[..i].flat_map(each => each)
 
@@ -67,7 +67,7 @@ pub fn last_ignores_order(
 
     prove all == done + batch + servers[i + 1..].flat_map(each => each)
 
-    var server = LastSeen.new(size, seed)
+    var server = LastSeen.new(size, earliest_moment, seed)
     server.report_all(batch)
     merged.merge(LastSeen.from_bytes(server.to_bytes()))
   }
@@ -78,7 +78,7 @@ pub fn last_ignores_order(
 }
 
 fn last_of(size: ByteCount, seed: u64, reports: [Report]) -> LastSeen {
-  var seen = LastSeen.new(size, seed)
+  var seen = LastSeen.new(size, earliest_moment, seed)
   for i, report in reports {
     invariant seen.holds(reports[..i])
     invariant seen.size_in_bytes() == size / 64 * 64 and seen.seed() == seed

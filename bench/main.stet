@@ -1,7 +1,7 @@
 // Reports some number of keys over five years, and then checks and times a query for every one.
 // It exits with 1 if any answer is unsafe, or if too few idle keys or new ones are found.
 
-import lastseen { FirstSeen, LastSeen, Report }
+import lastseen { FirstSeen, LastSeen, Report, earliest_moment }
 
 const day = 24h
 const start = Moment.from_seconds(1_609_459_200)  // The start of 2021
@@ -36,7 +36,7 @@ fn main() -> u8 {
   count = KeyCount.of(number) else return usage()
 
   size = count / 10 * 8
-  var last = LastSeen.new(size), first = FirstSeen.new(size)
+  var last = LastSeen.new(size, earliest_moment), first = FirstSeen.new(size)
   Console.print("{count.with_commas()} keys, in tables of {size.with_commas()} bytes")
 
   timed("report_all", count, () => {
@@ -74,7 +74,7 @@ fn main() -> u8 {
     }
   })
 
-  var merged = LastSeen.new(size)
+  var merged = LastSeen.new(size, earliest_moment)
   timed("save, load and merge", count, () => {
     merged.merge(LastSeen.from_bytes(last.to_bytes())) catch e { panic("{e}") }
   })

@@ -1,9 +1,12 @@
-// A table's saved form, which is Stet's binary format followed by a CRC-32C.
+// A table's saved form, which is the table and then its start in Stet's binary format, followed by
+// a CRC-32C. A start at the earliest Moment is left out, as in the first version, which had no
+// starts. That version refuses any bytes after the table, so it can't load one and lose its start.
 
 import bytes
 import crc
 import ./block { Side }
 import ./table { Table }
+import ./ticks { earliest_moment }
 
 const checksum_size = 4
 
@@ -19,16 +22,18 @@ pub LoadError is Shown {
   }
 }
 
-pub fn encode(table: Table) -> List<u8> {
-  claim decode(result, table.side) == table
+pub fn encode(table: Table, start: Moment) -> List<u8> {
+  proved require table.side == :last or start == earliest_moment
+  claim decode(result, table.side) == (table, start)
 
   var data = bytes.encode(table)
+  if start != earliest_moment { bytes.encode_to(start, edit data) }
   data.put_le32(crc.crc32c(0, data))
   data
 }
 
-pub fn decode(data: [u8], side: Side) -> Table fails LoadError {
-  claim if succeeds { result.side == side }
+pub fn decode(data: [u8], side: Side) -> (Table, Moment) fails LoadError {
+  claim if succeeds { result.0.side == side }
 
   // Nearly any byte is a valid stamp, so without a checksum, one bad bit could make a key look
   // idle.
@@ -36,7 +41,13 @@ pub fn decode(data: [u8], side: Side) -> Table fails LoadError {
   body = data[..data.size - checksum_size]
   if checksum != crc.crc32c(0, body) { fail :damaged }
 
-  loaded = bytes.try_decode<Table>(body) else fail :not_a_table
+  var at = 0
+  loaded = bytes.try_decode_at<Table>(body, edit at) else fail :not_a_table
   if loaded.side != side { fail :wrong_kind }
-  loaded
+  if at == body.size { return (loaded, earliest_moment) }
+
+  // Only a table of last times has a start.
+  if side != :last { fail :not_a_table }
+  start = bytes.try_decode<Moment>(body[at..]) else fail :not_a_table
+  (loaded, start)
 }

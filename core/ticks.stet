@@ -3,6 +3,8 @@
 
 pub type Tick = u32
 
+pub const earliest_moment = Moment.checked_from_micros(-(1 << 59)) else panic("it's in range")
+
 const tick_length = 5m
 
 // The tick that starts at the beginning of 1970.

@@ -11,10 +11,11 @@ const cutoff = now - 180 * day
 data File { name: Str, made: Moment }
 data Visit { file: Str, days_ago: Int }
 
-type Server { first: FirstSeen = FirstSeen.new(4096), last: LastSeen = LastSeen.new(4096) }
+type Server { first: FirstSeen, last: LastSeen }
 
-fn server_with(visits: [Visit]) -> Server {
-  var server = Server {}
+// The server has noted every visit since `start`.
+fn server_with(start: Moment, visits: [Visit]) -> Server {
+  var server = Server { first: FirstSeen.new(4096), last: LastSeen.new(4096, start) }
   for visit in visits {
     at = now - day * visit.days_ago
     server.first.report(visit.file, at)
@@ -36,13 +37,13 @@ fn Server.can_delete(self, file: File) -> Bool {
 fn date_of(moment: Moment) -> Text { time.format(moment).first_bytes(10) }
 
 fn main() {
-  var east = server_with([
+  var east = server_with(now - 1200 * day, [
     Visit { file: "budget.xls", days_ago: 400 },
     Visit { file: "logo.png", days_ago: 300 },
     Visit { file: "budget.xls", days_ago: 900 },
   ])
 
-  west = server_with([Visit { file: "logo.png", days_ago: 2 }])
+  west = server_with(now - 1000 * day, [Visit { file: "logo.png", days_ago: 2 }])
 
   // Merge every server's table before asking. By itself, east's would call the logo idle.
   east.first.merge(west.first)

@@ -13,13 +13,13 @@ test "only the file that's idle on both servers is deleted" {
 
 test "a new file is kept, though old ones have filled the cells that it shares" {
   names = List.filled_by(5000, id => "old {id}.txt")
-  server = server_with(names.map(file => Visit { file, days_ago: 400 }))
+  server = server_with(now - 400 * day, names.map(file => Visit { file, days_ago: 400 }))
   expect server.can_delete(File { name: "old 0.txt", made: now - 400 * day })
   expect not server.can_delete(File { name: "new.txt", made: now - 1m })
 }
 
 test "a file that was never opened is deleted only if it was made before the cutoff" {
-  server = server_with([])
+  server = server_with(now - 400 * day, [])
   expect server.can_delete(File { name: "draft.txt", made: cutoff - 1us })
   expect not server.can_delete(File { name: "draft.txt", made: cutoff })
 }

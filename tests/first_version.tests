@@ -1,7 +1,8 @@
 // The files in golden/ were saved by the first version. If a test here fails, hashing or packing
 // has changed, and users' saved tables would give unsafe answers. So never save those files again.
 
-import lastseen { FirstSeen, LastSeen }
+import codec
+import lastseen { FirstSeen, LastSeen, earliest_moment }
 
 const start = Moment.from_seconds(1_767_225_600)  // The start of 2026
 
@@ -31,8 +32,8 @@ test "tables saved by the first version still bound every key that they saw" {
   }
 }
 
-test "the same reports are still saved as the same bytes" {
-  var first = FirstSeen.new(size, seed), last = LastSeen.new(size, seed)
+fn tables_from(began: Moment) -> (FirstSeen, LastSeen) {
+  var first = FirstSeen.new(size, seed), last = LastSeen.new(size, began, seed)
   for id in 0..key_count {
     for at in times_of(id) {
       first.report(key_of(id), at)
@@ -40,7 +41,35 @@ test "the same reports are still saved as the same bytes" {
     }
   }
 
+  (first, last)
+}
+
+test "the same reports are still saved as the same bytes" {
+  (first, last) = tables_from(earliest_moment)
   expect first.to_bytes() == saved_first and last.to_bytes() == saved_last
+  expect FirstSeen.from_bytes(saved_first) == first and LastSeen.from_bytes(saved_last) == last
+}
+
+test "a LastSeen that the first version saved starts at the earliest Moment" {
+  expect LastSeen.from_bytes(saved_last).start().micros() == -(1 << 59)
+}
+
+// A start goes between the first version's table and the checksum. These endings were worked out
+// apart from this package. Users' tables have them too, so they may not change either.
+test "a table with a start is still saved as the same bytes, and they still mean the same" {
+  (micros, ending) = each(
+    (1_798_156_950_000_001, "1e8151410a6a6306783e1950"),
+    (0, "00274c91c4"),
+    (1 - (1 << 59), "3ffeffffffffffff07603b4274"),
+    (1 << 59, "1f0000000000000008c1f748e0"),
+  )
+
+  began = Moment.checked_from_micros(micros) else panic("it's in range")
+  saved = concat([saved_last[..saved_last.size - 4], codec.from_hex(ending) else panic("it's hex")])
+  (_, last) = tables_from(began)
+  expect last.to_bytes() == saved and LastSeen.from_bytes(saved) == last
+  expect FirstSeen.from_bytes(saved) fails :wrong_kind
+  for data in damaged_copies(saved) { expect LastSeen.from_bytes(data) fails :damaged }
 }
 
 test "neither kind of saved table loads as the other" {

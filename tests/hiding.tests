@@ -1,6 +1,6 @@
 // Checks what README.md says about keys that hide each other by sharing cells.
 
-import lastseen { FirstSeen, LastSeen }
+import lastseen { FirstSeen, LastSeen, earliest_moment }
 
 const day = 24h
 const start = Moment.from_seconds(1_767_225_600)  // The start of 2026
@@ -27,7 +27,7 @@ fn hidden_keys(kind: Kind, shape: Shape, count: Size, bytes_per_key: Size, seed:
       ids.filter(id => seen.earliest(quiet[id]) is some(first) and first < start - 180 * day)
     }
     :last_seen => {
-      var seen = LastSeen.new(busy.size * bytes_per_key, seed)
+      var seen = LastSeen.new(busy.size * bytes_per_key, earliest_moment, seed)
       for key in quiet { seen.report(key, start) }
       for key in busy { seen.report(key, start + 365 * day) }
       ids.filter(id => not seen.is_idle_since(quiet[id], start + 180 * day))
@@ -53,7 +53,7 @@ test "changing any one bit of the seed hides different keys" {
 
 test "keys that differ by one bit, or only in length, are told apart" {
   key = List.filled_by(each(1, 8, 17, 33, 300), i => u8(i % 251))
-  var first = FirstSeen.new(1 << 16), last = LastSeen.new(1 << 16)
+  var first = FirstSeen.new(1 << 16), last = LastSeen.new(1 << 16, earliest_moment)
   first.report(key, start)
   last.report(key, start)
 

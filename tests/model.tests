@@ -1,6 +1,6 @@
 // Compares the tables with a plain list of every report, using only what a user can call.
 
-import lastseen { FirstSeen, LastSeen, Report }
+import lastseen { FirstSeen, LastSeen, Report, earliest_moment }
 import random
 
 const start = Moment.from_seconds(1_767_225_600)  // The start of 2026
@@ -21,7 +21,7 @@ fn sightings(seed: u64, count: Size) -> List<Sighting> {
 }
 
 fn tables_of(reports: [Sighting], size: lastseen.ByteCount) -> (FirstSeen, LastSeen) {
-  var first = FirstSeen.new(size), last = LastSeen.new(size)
+  var first = FirstSeen.new(size), last = LastSeen.new(size, earliest_moment)
   for report in reports {
     first.report(report.key, report.at)
     last.report(report.key, report.at)
@@ -69,7 +69,7 @@ test "a batch does what its reports would do one at a time" (seed: u64, count: u
   reports = sightings(seed, count)
   batch = reports.map(report => Report { key: report.key, at: report.at })
 
-  var first = FirstSeen.new(256), last = LastSeen.new(256)
+  var first = FirstSeen.new(256), last = LastSeen.new(256, earliest_moment)
   first.report_all(batch)
   last.report_all(batch)
   expect (first, last) == tables_of(reports, 256)
@@ -89,9 +89,9 @@ test "merged tables equal one that had all of their reports" (seed: u64, a: u8, 
 
 test "tables that differ in size, seed or contents aren't equal" {
   (first, last) = tables_of([Sighting { key: "heron", at: start }], 64)
-  expect first != FirstSeen.new(64) and last != LastSeen.new(64)
+  expect first != FirstSeen.new(64) and last != LastSeen.new(64, earliest_moment)
 
   (size, seed) = each((128, u64(0)), (64, u64(1)))
   expect FirstSeen.new(size, seed) != FirstSeen.new(64)
-  expect LastSeen.new(size, seed) != LastSeen.new(64)
+  expect LastSeen.new(size, earliest_moment, seed) != LastSeen.new(64, earliest_moment)
 }

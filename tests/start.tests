@@ -1,13 +1,13 @@
 // Checks that a LastSeen says nothing about the time before it began.
 
-import lastseen { LastSeen }
+import lastseen { FirstSeen, LastSeen, Report }
 
 const day = 24h
 const christmas = Moment.from_seconds(1_798_156_800)  // 2026-12-25
 
 test "a table that's a week old calls no key idle for 180 days" {
   now = christmas + 7 * day
-  var seen = LastSeen.new(1_000_000)
+  var seen = LastSeen.new(1_000_000, christmas)
 
   // Each key was last used in the past 180 days, but the table only heard of the last week's uses.
   ids = List.filled_by(100_000, id => id)
@@ -17,4 +17,19 @@ test "a table that's a week old calls no key idle for 180 days" {
   }
 
   expect ids.count(id => seen.is_idle_since("key {id}", now - 180 * day)) == 0
+}
+
+test "a start is exact, and no report, save or load changes it" (start: Moment, at: Moment) {
+  var seen = LastSeen.new(64, start)
+  seen.report("heron", at)
+  seen.report_all([Report { key: "otter", at }])
+  expect seen.start() == start
+
+  loaded = LastSeen.from_bytes(seen.to_bytes())
+  expect loaded.start() == start and loaded == seen
+  expect FirstSeen.from_bytes(seen.to_bytes()) fails :wrong_kind
+}
+
+test "tables that differ only in their starts aren't equal" {
+  expect LastSeen.new(1_000_000, christmas + each(1us, 150s)) != LastSeen.new(1_000_000, christmas)
 }
