@@ -94,6 +94,7 @@ pub fn LastSeen.latest(self, key: [u8]) -> Moment? { ticks.end_of(try @table.bou
 // Returns true only if the key wasn't seen at or after `since`. False means that it may have been.
 pub fn LastSeen.is_idle_since(self, key: [u8], since: Moment) -> Bool {
   claim result == not @allows(key, since)
+  claim if result { since >= @start() }
 
   latest = @latest(key) else return true
   latest < since

@@ -28,7 +28,42 @@ pub fn last_is_never_early(edit seen: LastSeen, key: [u8], at: Moment, steps: [S
   }
 }
 
-// In the same way, its first time is never later than a report.
+// A table can't know what was seen before it began. So whatever it holds and whatever happens to
+// it, no key is called idle since before its start, or that of any table that was merged into it.
+pub fn never_idle_before_start(edit seen: LastSeen, steps: [Step<LastSeen>]) {
+  claim every key: [u8], since: Moment {
+    if seen.is_idle_since(key, since) {
+      since >= (old seen).start() and merges_start_by(old seen, steps, since)
+    }
+  }
+
+  for i, step in steps {
+    invariant seen.size_in_bytes() == (old seen).size_in_bytes()
+      and seen.seed() == (old seen).seed()
+    invariant seen.start() >= (old seen).start()
+    invariant merges_start_by(old seen, steps[..i], seen.start())
+
+    match step {
+      :report(other) => seen.report(other.key, other.at)
+      :report_all(others) => seen.report_all(others)
+      :merge(other) => seen.merge(other) catch _ {}
+      :save_and_load => seen = LastSeen.from_bytes(seen.to_bytes())
+    }
+  }
+}
+
+// Whether each table that these steps can merge into `seen` starts at or before a moment.
+spec fn merges_start_by(seen: LastSeen, steps: [Step<LastSeen>], moment: Moment) -> Bool {
+  every step in steps {
+    if step is :merge(other)
+        and other.size_in_bytes() == seen.size_in_bytes()
+        and other.seed() == seen.seed() {
+      other.start() <= moment
+    }
+  }
+}
+
+// A key's first time is never later than a report, whatever happens afterward.
 pub fn first_is_never_late(edit seen: FirstSeen, key: [u8], at: Moment, steps: [Step<FirstSeen>]) {
   claim seen.earliest(key) is some(earliest) and earliest <= at
 

@@ -19,6 +19,33 @@ test "a table that's a week old calls no key idle for 180 days" {
   expect ids.count(id => seen.is_idle_since("key {id}", now - 180 * day)) == 0
 }
 
+// All that a server saw, including what came before it began to record.
+data Server { start: Moment, sightings: List<(u8, Moment)> }
+
+fn Server.table(self) -> LastSeen {
+  var seen = LastSeen.new(64, @start)
+  for (key, at) in @sightings {
+    if at >= @start { seen.report([key], at) }
+  }
+
+  seen
+}
+
+test "no key is idle since any server saw it, recorded or not" (
+  ours: Server,
+  others: List<Server>,
+) {
+  var seen = ours.table()
+  for other in others { seen.merge(LastSeen.from_bytes(other.table().to_bytes())) }
+
+  for server in [ours] + others {
+    for (key, at) in server.sightings {
+      expect not seen.is_idle_since([key], at)
+      expect seen.latest([key]) is some(latest) and latest >= at
+    }
+  }
+}
+
 test "a start is exact, and no report, save or load changes it" (start: Moment, at: Moment) {
   var seen = LastSeen.new(64, start)
   seen.report("heron", at)
