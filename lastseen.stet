@@ -38,7 +38,10 @@ pub LastSeen is Equal
 pub fn LastSeen.new(size_in_bytes: ByteCount, start: Moment, seed: u64 = 0) -> LastSeen {
   claim result.size_in_bytes() == size_in_bytes / 64 * 64 and result.seed() == seed
   claim result.start() == start
-  claim every key: [u8] { result.latest(key) is none }
+  claim every key: [u8] {
+    result.latest(key) == if start == earliest_moment { none } else { some(start - 1us) }
+  }
+
   claim result.holds([])
 
   LastSeen { table: Table.new(:last, size_in_bytes, seed), start }
@@ -74,10 +77,12 @@ pub fn LastSeen.report_all(edit self, reports: [Report]) {
   @table.report_all(reports)
 }
 
-// Adds another table's reports to this one, as if they'd been made here.
+// Adds another table's reports to this one, as if they'd been made here. It takes the later of the
+// two starts, since that's when both had begun to record.
 pub fn LastSeen.merge(edit self, other: LastSeen) fails Mismatch {
   claim succeeds == (old @size_in_bytes() == other.size_in_bytes() and old @seed() == other.seed())
   claim if succeeds { @keeps(old self) and @keeps(other) } else { identical(self, old self) }
+  claim if succeeds { @start() == max(old @start(), other.start()) }
   claim every ours: [Report], theirs: [Report] {
     if succeeds and (old self).holds(ours) and other.holds(theirs) { @holds(ours + theirs) }
   }
@@ -85,11 +90,19 @@ pub fn LastSeen.merge(edit self, other: LastSeen) fails Mismatch {
   claim never allocates
 
   @table.merge(other.table)
+  @start = max(@start, other.start)
 }
 
 // Returns the latest that a key could have been seen, or none if it certainly never was. A key that
 // was never reported can have a time too, from others that share its cells.
-pub fn LastSeen.latest(self, key: [u8]) -> Moment? { ticks.end_of(try @table.bound(key)) }
+pub fn LastSeen.latest(self, key: [u8]) -> Moment? {
+  reported = @table.bound(key).map(tick => ticks.end_of(tick))
+  if @start == earliest_moment { return reported }
+
+  // Any key may have been seen just before the table began.
+  unrecorded = @start - 1us
+  max(reported else unrecorded, unrecorded)
+}
 
 // Returns true only if the key wasn't seen at or after `since`. False means that it may have been.
 pub fn LastSeen.is_idle_since(self, key: [u8], since: Moment) -> Bool {
@@ -211,6 +224,18 @@ pub proof fn LastSeen.ignores_order(self, ours: [Report], other: LastSeen, their
   table.same_reports_same_table(@table, ours, other.table, theirs)
 }
 
+// A start changes only what's said of the time before it. For any other moment, a table answers
+// like one that has the same reports as its whole history.
+pub proof fn LastSeen.agrees_from_start(self, whole: LastSeen, reports: [Report], key: [u8]) {
+  require @size_in_bytes() == whole.size_in_bytes(), @seed() == whole.seed()
+  require @holds(reports), whole.holds(reports), whole.start() == earliest_moment
+  claim every since: Moment {
+    @is_idle_since(key, since) == (since >= @start() and whole.is_idle_since(key, since))
+  }
+
+  table.same_reports_same_table(@table, reports, whole.table, reports)
+}
+
 // Whether each of a key's four cells has had a report after `at`, of that key or of another.
 pub spec fn LastSeen.hides(self, reports: [Report], key: [u8], at: Moment) -> Bool {
   @table.layout().is_hidden(:last, reports, key, at)
@@ -220,7 +245,7 @@ pub spec fn LastSeen.hides(self, reports: [Report], key: [u8], at: Moment) -> Bo
 pub proof fn LastSeen.stays_close(self, reports: [Report], key: [u8], at: Moment, now: Moment) {
   require @holds(reports), not @hides(reports, key, at)
   require @table.layout().is_all_past(reports, key, now), at <= now
-  claim if @latest(key) is some(latest) { latest <= at + max_error(now - at) }
+  claim if @latest(key) is some(latest) { latest <= at + max_error(now - at) or latest < @start() }
 
   table.bound_is_close(@table, reports, key, at, now)
 }

@@ -81,14 +81,17 @@ pub fn first_is_never_late(edit seen: FirstSeen, key: [u8], at: Moment, steps: [
 }
 
 // One table gets some reports one at a time. The same reports, in any order and with any repeats,
-// are split between servers, whose tables are saved, loaded and merged. No answer differs.
+// are split between servers, whose tables are saved, loaded and merged. If the one table has the
+// latest of the servers' starts, no answer differs.
 pub fn last_ignores_order(
   size: ByteCount,
   seed: u64,
   reports: [Report],
   servers: [[Report]],
+  starts: [Moment],
 ) -> (LastSeen, LastSeen) {
   proved require same_reports(reports, servers.flat_map(batch => batch))
+  proved require starts.size == servers.size
   claim succeeds and result.0 == result.1
   claim succeeds and every key: [u8] { result.0.latest(key) == result.1.latest(key) }
 
@@ -99,23 +102,24 @@ pub fn last_ignores_order(
 
     invariant merged.holds(done)
     invariant merged.size_in_bytes() == size / 64 * 64 and merged.seed() == seed
+    invariant merged.start() == (starts[..i].max() else earliest_moment)
 
     prove all == done + batch + servers[i + 1..].flat_map(each => each)
 
-    var server = LastSeen.new(size, earliest_moment, seed)
+    var server = LastSeen.new(size, starts[i], seed)
     server.report_all(batch)
     merged.merge(LastSeen.from_bytes(server.to_bytes()))
   }
 
-  single = last_of(size, seed, reports)
+  single = last_of(size, starts.max() else earliest_moment, seed, reports)
   proof single.ignores_order(reports, merged, all)
   (single, merged)
 }
 
-fn last_of(size: ByteCount, seed: u64, reports: [Report]) -> LastSeen {
-  var seen = LastSeen.new(size, earliest_moment, seed)
+fn last_of(size: ByteCount, start: Moment, seed: u64, reports: [Report]) -> LastSeen {
+  var seen = LastSeen.new(size, start, seed)
   for i, report in reports {
-    invariant seen.holds(reports[..i])
+    invariant seen.holds(reports[..i]) and seen.start() == start
     invariant seen.size_in_bytes() == size / 64 * 64 and seen.seed() == seed
 
     seen.report(report.key, report.at)
@@ -168,11 +172,11 @@ fn first_of(size: ByteCount, seed: u64, reports: [Report]) -> FirstSeen {
 }
 
 // The harm that rounding must never do, worded without cells or hashes. However keys collide, all
-// of them look idle five minutes after the newest report.
+// of them look idle five minutes after the newest report, or at the start if that's later.
 pub proof fn all_keys_go_idle(seen: LastSeen, reports: [Report], key: [u8], newest: Moment) {
   require seen.holds(reports), every report in reports { report.at <= newest }
   claim every since: Moment {
-    if since - newest > 5m { seen.is_idle_since(key, since) }
+    if since - newest > 5m and since >= seen.start() { seen.is_idle_since(key, since) }
   }
 
   seen.stays_close(reports, key, newest, newest)

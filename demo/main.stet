@@ -26,8 +26,10 @@ fn server_with(start: Moment, visits: [Visit]) -> Server {
 }
 
 fn Server.can_delete(self, file: File) -> Bool {
-  // Whatever the tables hold, a file that was made or opened since the cutoff is kept.
+  // Whatever the tables hold, a file that was made or opened since the cutoff is kept. So is every
+  // file, if the record doesn't go back that far.
   claim if result { file.made < cutoff and not @last.allows(file.name, cutoff) }
+  claim if result { @last.start() <= cutoff }
 
   // The tables can't tell a new file from an old one. A file that was never reported may look idle,
   // and may even have a time, from others that share its cells.
@@ -57,6 +59,9 @@ fn main() {
 
   for file in files {
     verdict = if east.can_delete(file) { "delete" } else { "keep" }
+
+    // A first time only speaks of what was reported. Here that's every visit, since both servers
+    // started before any of these files was made.
     if east.first.earliest(file.name) is some(from) and east.last.latest(file.name) is some(to) {
       Console.print("{verdict} {file.name}: only opened from {date_of(from)} to {date_of(to)}")
     } else {

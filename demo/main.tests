@@ -23,3 +23,12 @@ test "a file that was never opened is deleted only if it was made before the cut
   expect server.can_delete(File { name: "draft.txt", made: cutoff - 1us })
   expect not server.can_delete(File { name: "draft.txt", made: cutoff })
 }
+
+test "an old file is kept, once a server that has only recorded for a week is merged in" {
+  file = File { name: "budget.xls", made: now - 900 * day }
+  var server = server_with(now - 1200 * day, [Visit { file: file.name, days_ago: 400 }])
+  expect server.can_delete(file)
+
+  server.last.merge(server_with(now - 7 * day, []).last)
+  expect not server.can_delete(file)
+}

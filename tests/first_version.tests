@@ -54,6 +54,13 @@ test "a LastSeen that the first version saved starts at the earliest Moment" {
   expect LastSeen.from_bytes(saved_last).start().micros() == -(1 << 59)
 }
 
+test "an old saved table gets its true start from a merge with an empty one" {
+  june = Moment.from_seconds(1_780_272_000)  // 2026-06-01
+  var last = LastSeen.from_bytes(saved_last)
+  last.merge(LastSeen.new(last.size_in_bytes(), june, last.seed()))
+  expect last.start() == june and last == tables_from(june).1
+}
+
 // A start goes between the first version's table and the checksum. These endings were worked out
 // apart from this package. Users' tables have them too, so they may not change either.
 test "a table with a start is still saved as the same bytes, and they still mean the same" {

@@ -20,8 +20,12 @@ fn sightings(seed: u64, count: Size) -> List<Sighting> {
   all
 }
 
-fn tables_of(reports: [Sighting], size: lastseen.ByteCount) -> (FirstSeen, LastSeen) {
-  var first = FirstSeen.new(size), last = LastSeen.new(size, earliest_moment)
+fn tables_of(
+  reports: [Sighting],
+  size: lastseen.ByteCount,
+  began: Moment = earliest_moment,
+) -> (FirstSeen, LastSeen) {
+  var first = FirstSeen.new(size), last = LastSeen.new(size, began)
   for report in reports {
     first.report(report.key, report.at)
     last.report(report.key, report.at)
@@ -85,6 +89,22 @@ test "merged tables equal one that had all of their reports" (seed: u64, a: u8, 
   first.merge(their_first)
   last.merge(their_last)
   expect (first, last) == tables_of(ours + theirs, 256)
+}
+
+test "a start raises each last time to just before it, and does no more" (seed: u64, pick: u8) {
+  reports = sightings(seed, 40)
+  began = reports[pick % 40].at + each(-1us, 0us, 1us, 5m)
+  (_, whole) = tables_of(reports, 256)
+  (_, last) = tables_of(reports, 256, began)
+
+  for id in 0..50 {
+    key = "key {id}"
+    expect last.latest(key)
+      == if whole.latest(key) is some(at) and at >= began { at } else { began - 1us }
+    for since in reports.map(report => report.at) + [began - 1us, began] {
+      expect last.is_idle_since(key, since) == (since >= began and whole.is_idle_since(key, since))
+    }
+  }
 }
 
 test "tables that differ in size, seed or contents aren't equal" {

@@ -1,9 +1,13 @@
 // Checks that a LastSeen says nothing about the time before it began.
 
-import lastseen { FirstSeen, LastSeen, Report }
+import lastseen { FirstSeen, LastSeen, Report, earliest_moment }
+import time
 
 const day = 24h
 const christmas = Moment.from_seconds(1_798_156_800)  // 2026-12-25
+const july = christmas - 173 * day                    // 2026-07-05
+
+fn utc(text: Str) -> Moment { time.parse("{text}Z") else panic("it's a time") }
 
 test "a table that's a week old calls no key idle for 180 days" {
   now = christmas + 7 * day
@@ -59,4 +63,59 @@ test "a start is exact, and no report, save or load changes it" (start: Moment, 
 
 test "tables that differ only in their starts aren't equal" {
   expect LastSeen.new(1_000_000, christmas + each(1us, 150s)) != LastSeen.new(1_000_000, christmas)
+}
+
+test "with no reports, a key is idle since the start and no earlier, even inside a step" {
+  start = christmas + each(0s, 150s)
+  seen = LastSeen.new(1_000_000, start)
+  expect seen.start() == start
+  expect not seen.is_idle_since("budget.xls", july)
+  expect not seen.is_idle_since("budget.xls", start - 1us)
+  expect seen.is_idle_since("budget.xls", start)
+  expect seen.latest("budget.xls") == start - 1us
+}
+
+test "a report from before the start leaves its key's last time just before the start" {
+  var told = LastSeen.new(1_000_000, christmas)
+  told.report("old.txt", utc("2025-03-01T00:00:00"))
+  told.report("logo.png", utc("2026-12-30T12:01:00"))
+
+  seen = each(told, LastSeen.from_bytes(told.to_bytes()))
+  expect seen == told and seen.start() == christmas
+  expect seen.latest("old.txt") == utc("2026-12-24T23:59:59.999999")
+  expect not seen.is_idle_since("old.txt", july)
+  expect seen.latest("logo.png") == utc("2026-12-30T12:04:59.999999")
+}
+
+fn east_table() -> LastSeen {
+  var east = LastSeen.new(1_000_000, utc("2024-01-01T00:00:00"))
+  east.report("old.txt", utc("2025-03-01T00:00:00"))
+  east
+}
+
+test "a merge gives the later start, whichever table has it" {
+  var east = east_table(), west = LastSeen.new(1_000_000, christmas)
+  expect east.is_idle_since("old.txt", july)
+
+  east.merge(west)
+  west.merge(east_table())
+  expect east == west and east.start() == christmas
+  expect not east.is_idle_since("old.txt", july)
+}
+
+test "a merge that fails leaves the start alone" {
+  var east = east_table()
+  expect east.merge(LastSeen.new(1_000_000, christmas, seed: 1)) fails :different_seeds
+  expect east.merge(LastSeen.new(64, christmas)) fails :different_sizes
+  expect east == east_table() and east.start() == utc("2024-01-01T00:00:00")
+}
+
+test "a table can start at either end of time" {
+  whole = LastSeen.new(1_000_000, earliest_moment)
+  expect whole.latest("heron") is none and whole.is_idle_since("heron", earliest_moment)
+  expect LastSeen.new(64, earliest_moment + 1us).latest("heron") == earliest_moment
+
+  dusk = Moment.checked_from_micros(1 << 59) else panic("it's in range")
+  last = LastSeen.new(1_000_000, dusk)
+  expect last.is_idle_since("heron", dusk) and not last.is_idle_since("heron", dusk - 1us)
 }
