@@ -13,7 +13,8 @@ fn main() {
   day = 24h
   now = Moment.from_seconds(1_798_761_600)  // The start of 2027
 
-  var last = LastSeen.new(1_000_000), first = FirstSeen.new(1_000_000)  // Sizes in bytes
+  start = now - 500 * day  // Every use since then is reported below.
+  var last = LastSeen.new(1_000_000, start), first = FirstSeen.new(1_000_000)  // Sizes in bytes
   for (key, days_ago) in [("logo.png", 2), ("budget.xls", 400), ("logo.png", 300)] {
     last.report(key, now - day * days_ago)
     first.report(key, now - day * days_ago)
@@ -21,6 +22,7 @@ fn main() {
 
   Console.print("{last.is_idle_since("budget.xls", now - 180 * day)}")  // true
   Console.print("{last.is_idle_since("logo.png", now - 180 * day)}")  // false
+  Console.print("{last.is_idle_since("notes.txt", now - 600 * day)}")  // false: before the start
   if first.earliest("logo.png") is some(from) {
     Console.print(time.format(from))  // 2026-02-24T…, a little before the true 2026-03-07
   }
@@ -31,29 +33,53 @@ demo/main.stet is a cleanup job that merges the tables of two servers.
 
 | `LastSeen` | What it does |
 |-|-|
-| `latest(key)` | Returns the latest that the key could have been seen, or none if it certainly never was. |
-| `is_idle_since(key, moment)` | Returns true only if the key wasn't seen at or after that moment. |
+| `new(size_in_bytes, start, seed = 0)` | Makes an empty table. The start is the moment since which its server's sightings have all been recorded. `start()` reads it back exactly. |
+| `latest(key)` | Returns the latest that the key could have been seen, and never earlier than one microsecond before the start. It's none if the key certainly never was, so only in a table that starts at `earliest_moment`. |
+| `is_idle_since(key, moment)` | Returns true only if the key wasn't seen at or after that moment. It's false for any moment before the start. |
 
 | `FirstSeen` | What it does |
 |-|-|
-| `earliest(key)` | Returns the earliest that the key could have been seen, or none if it certainly never was. |
+| `new(size_in_bytes, seed = 0)` | Makes an empty table. It has no start. |
+| `earliest(key)` | Returns the earliest that the key could have been reported, or none if it certainly never was. A first time only speaks of what was reported, so the key may have been in use long before it. |
 
 | Both | What it does |
 |-|-|
-| `new(size_in_bytes, seed = 0)` | Makes an empty table. The size is at least 64, and is rounded down to a multiple of 64. `size_in_bytes()` and `seed()` read them back. |
-| `report(key, at)` | Records a sighting. A key is any text or bytes, such as `u64(id).le_bytes()`. Any `Moment` is accepted, in any order. |
+| `size_in_bytes()`, `seed()` | Read back what `new` was given. The size is at least 64, and is rounded down to a multiple of 64. |
+| `report(key, at)` | Records a sighting. A key is any text or bytes, such as `u64(id).le_bytes()`. Any `Moment` is accepted, in any order, even from before the start. No report changes the start. |
 | `report_all(reports)` | Does the same for a list of `Report { key, at }`, about four times as fast on a large table. It takes 8 bytes for each report while it runs. |
-| `merge(other)` | Adds another table's reports. It fails, and changes nothing, if the sizes or seeds differ. |
+| `merge(other)` | Adds another table's reports, and a `LastSeen` gets the later of the two starts. It fails, and changes nothing, if the sizes or seeds differ. |
 | `to_bytes()`, `from_bytes(data)` | Saves and loads a table, using memory for a whole copy of it. Loading refuses damaged bytes, and the other kind of table. |
-| `a == b` | Tells whether two tables have the same size, seed and contents. |
+| `a == b` | Tells whether two tables have the same size, seed and contents, and for a `LastSeen`, the same start. |
 
 **A table only knows what it's told.** A key that was never reported usually looks idle, and once a
 table has seen many keys, it usually has a first and last time too. So having a time doesn't show
 that a key was reported. Before you delete anything:
 - Report each thing when it's created, or check its age yourself, as the demo does.
 - Merge every server's table, and remember that a saved one lacks the reports that came after it.
-- Only ask about a moment since which the table has had every report. One that was started last
-  week says that a key last used ten days ago has been idle for months.
+- Give each `LastSeen` its true start.
+
+## Choosing a start
+A start that's too early can lose data, and one that's too late only delays a cleanup. A merge can
+move a start later, and nothing moves it back.
+
+| The table is for | Its start |
+|-|-|
+| A server that was already in use, or that replaces one whose table is lost | The moment that it began to record. |
+| A brand-new server, which records from its very first sighting | `lastseen.earliest_moment`, which means that the whole history is there. It has missed nothing, and today's date would hold up the cleanup of every table that it's merged into. |
+| A daily piece of a longer record | The start of the whole record. With each day's own midnight, the merged pieces would start on the last day. |
+
+A brand-new server's table knows nothing of the other servers, and a daily piece knows nothing of
+the other days. By itself, either would call busy keys idle, so **only ask once they're all merged.**
+
+A `LastSeen` that was saved before tables had starts loads with `earliest_moment`. To give it its
+true start, merge in an empty table, and then save it again:
+
+```stet
+var seen = LastSeen.from_bytes(data)
+seen.merge(LastSeen.new(seen.size_in_bytes(), true_start, seen.seed()))
+```
+
+Versions from before starts refuse a saved table that has a later one, so upgrade readers first.
 
 ## Choosing a size
 Keys share cells, so an active key can hide an idle one. For a `LastSeen`, only the keys that were
@@ -73,18 +99,20 @@ report since that moment.
 
 Someone who chooses keys can hide one on purpose, and so keep it from being cleaned up. A secret
 seed doesn't prevent that, since keys of 64 bytes or more can be made to collide under every seed.
+Hostile keys are out of scope, and so are forged bytes.
 
 ## How it works
 A key is hashed to four one-byte cells in one 64-byte block. Each cell keeps the latest (or earliest)
 time written to it, and a query takes the tightest of the four.
 
 A cell counts back from its block's reference point, which is the latest time reported to that
-block. The newest 80 minutes are kept in five-minute steps, and the steps double as times get older.
-Rounding adds at most five minutes and a seventh of a time's age, or about two weeks at six months.
+block. Each block has its own, which advances by itself. The newest 80 minutes are kept in
+five-minute steps, which is the finest there is, and the steps double as times get older. Rounding
+adds at most five minutes and a seventh of a time's age, or about two weeks at six months.
 
-**Check times against your own clock before you report them.** A report from far in the future makes
-the keys in its block coarse for good, so they may not look idle again. One report only affects one
-block, but a server with a broken clock soon reaches them all, and a merge passes the damage on.
+**No time is refused,** since a refused report is a lost sighting. A report from far in the future
+makes the keys in its block coarse for good, so they may not look idle again. One report only affects
+one block, but a server with a broken clock soon reaches them all, and a merge passes the damage on.
 
 On one core, a billion keys in an 800 MB table took 57 ns each through `report_all`, 244 ns through
 `report` and 105 ns to query. A tenth were active, and 95% of the rest were found to be idle.
@@ -94,20 +122,23 @@ slow/billion_keys.sh repeats that run.
 For both tables, and every key, moment, seed and size:
 - **Answers are safe.** The last time given is never earlier than a reported time, and the first
   time is never later. A key that's declared idle since a moment has no report at or after it.
-- **They stay safe** through any later reports, coarsening, merges, saves and loads. A merge also
+- **No key is idle since before the start** of its table, or of any table that was merged into it.
+  Since any other moment, the answer is that of a table with the same reports and the earliest start.
+- **Answers stay safe** through any later reports, coarsening, merges, saves and loads. A merge also
   keeps the other table's bounds. It succeeds exactly when the sizes and seeds match, and otherwise
-  changes nothing.
-- **Order changes no answer.** Tables of one size and seed that have had the same reports are equal,
-  however those were ordered, repeated, batched or split between merged tables.
+  changes nothing. It gives the later start, and nothing else changes a start.
+- **Order changes no answer.** Tables of one size, seed and start that have had the same reports are
+  equal, however those were ordered, repeated, batched or split between merged tables.
 - **Times don't creep.** A key's time is out by at most five minutes and a seventh of its age at its
   block's newest report, unless the key is hidden. That takes a later report in every one of its
-  four cells, or for a `FirstSeen`, an earlier one.
+  four cells, or for a `FirstSeen`, an earlier one. A last time may also be raised to just before
+  the start.
 - **Even a hidden key is bounded.** Every key is idle since any moment that's over five minutes
-  after the table's newest report. No first time is before the table's oldest report by more than
-  five minutes and a seventh of the time from that report to the newest.
+  after the table's newest report, and isn't before its start. No first time is before the table's
+  oldest report by more than five minutes and a seventh of the time from that report to the newest.
 - A key's cells are chosen by XXH64 of the whole key and the whole seed, as core/model.stet says.
-- A new table has no time for any key. Its size and seed never change, and `report` and `merge`
-  allocate no memory.
+- A new table has no time for any key, except that a `LastSeen` gives the microsecond before its
+  start, if there is one. Its size and seed never change, and `report` and `merge` allocate no memory.
 - A saved table loads as an equal one.
 - No call panics, given a size of at least 64 and enough memory.
 
@@ -121,8 +152,8 @@ own libraries for hashing and saving, and they're about one version of this pack
 ## What's only tested
 - How many keys are hidden, in both tables, with short keys and with long paths that have a common
   start or end. Also that each bit of the seed changes which ones.
-- That tables of both kinds that the first version saved still load and mean the same, and that the
-  hashes are those of xxHash's C library.
+- That tables of both kinds that the first version saved still load and mean the same, that the
+  saved form of a start doesn't change, and that the hashes are those of xxHash's C library.
 - That damaged bytes, and the other kind of table, are refused. The checksum catches accidents, and
   not forgery.
 - That a table takes as much memory as `size_in_bytes()` says, and that the newest 80 minutes are

@@ -104,7 +104,8 @@ pub fn LastSeen.latest(self, key: [u8]) -> Moment? {
   max(reported else unrecorded, unrecorded)
 }
 
-// Returns true only if the key wasn't seen at or after `since`. False means that it may have been.
+// Returns true only if the key wasn't seen at or after `since`. False means that it may have been,
+// which is so for any moment before the start.
 pub fn LastSeen.is_idle_since(self, key: [u8], since: Moment) -> Bool {
   claim result == not @allows(key, since)
   claim if result { since >= @start() }
@@ -181,8 +182,8 @@ pub fn FirstSeen.merge(edit self, other: FirstSeen) fails Mismatch {
   @table.merge(other.table)
 }
 
-// Returns the earliest that a key could have been seen, or none if it certainly never was. A key
-// that was never reported can have a time too, from others that share its cells.
+// Returns the earliest that a key could have been reported, or none if it certainly never was. A
+// key that was never reported can have a time too, from others that share its cells.
 pub fn FirstSeen.earliest(self, key: [u8]) -> Moment? { ticks.start_of(try @table.bound(key)) }
 
 // Returns the table as bytes to store or send, which are a little larger than it is.
