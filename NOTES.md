@@ -10,7 +10,9 @@ None.
 4. Merging tables and coarsening old times never break rules 1 to 3.
 5. Old times get coarser, but they don't creep forward, so an idle key does come to look idle.
 6. The order of my reports and merges, and how the reports were split between merged tables, changes
-   no answer, the start included.
+   no answer, the start and the newest time included.
 7. A table never grows, however many keys I report.
 8. No key is ever declared idle since a moment before the start of the table, or of any table merged
    into it.
+9. The newest time is never earlier than any report, and is less than five minutes after the newest
+   one.

@@ -48,6 +48,7 @@ demo/main.stet is a cleanup job that merges the tables of two servers.
 | `report(key, at)` | Records a sighting. A key is any text or bytes, such as `u64(id).le_bytes()`. Any `Moment` is accepted, in any order, even from before the start. No report changes the start. |
 | `report_all(reports)` | Does the same for a list of `Report { key, at }`, about four times as fast on a large table. It takes 8 bytes for each report while it runs. |
 | `merge(other)` | Adds another table's reports, and a `LastSeen` gets the later of the two starts. It fails, and changes nothing, if the sizes or seeds differ. |
+| `newest()` | Returns the last microsecond of the five-minute step that holds the newest report, merged ones included, or the latest `Moment` if that comes first. It's none without reports. It ignores the start, and reads the whole table. |
 | `to_bytes()`, `from_bytes(data)` | Saves and loads a table, using memory for a whole copy of it. Loading refuses damaged bytes, and the other kind of table. |
 | `a == b` | Tells whether two tables have the same size, seed and contents, and for a `LastSeen`, the same start. |
 
@@ -81,6 +82,26 @@ seen.merge(LastSeen.new(seen.size_in_bytes(), true_start, seen.seed()))
 
 Versions from before starts refuse a saved table that has a later one, so upgrade readers first.
 
+## Checking before a merge
+A merge can't be undone, and a table from a broken clock spoils a good one for ever. So look first:
+
+```stet
+// The newest time can be up to five minutes after the newest report.
+fn is_from_the_future(other: LastSeen, now: Moment) -> Bool {
+  other.start() > now or (other.newest() is some(newest) and newest > now + 5m)
+}
+```
+```stet
+if is_from_the_future(other, Clock.now()) { fail BrokenClock {} }
+seen.merge(other)
+```
+
+A start in the future does lasting harm too, and `newest()` ignores it. A `FirstSeen` only needs the
+check of `newest()`. Allow a little more if your clocks differ.
+
+**If you leave a table out, delete nothing,** because the merged one lacks that server's sightings.
+To carry on, give that server a right clock and a new table that starts now, and merge that one.
+
 ## Choosing a size
 Keys share cells, so an active key can hide an idle one. For a `LastSeen`, only the keys that were
 active since the moment you ask about count, and any number of older ones cost nothing. For a
@@ -112,7 +133,8 @@ adds at most five minutes and a seventh of a time's age, or about two weeks at s
 
 **No time is refused,** since a refused report is a lost sighting. A report from far in the future
 makes the keys in its block coarse for good, so they may not look idle again. One report only affects
-one block, but a server with a broken clock soon reaches them all, and a merge passes the damage on.
+one block, but a server with a broken clock soon reaches them all, and a merge passes the damage on,
+unless you check first.
 
 On one core, a billion keys in an 800 MB table took 57 ns each through `report_all`, 244 ns through
 `report` and 105 ns to query. A tenth were active, and 95% of the rest were found to be idle.

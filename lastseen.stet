@@ -114,6 +114,10 @@ pub fn LastSeen.is_idle_since(self, key: [u8], since: Moment) -> Bool {
   latest < since
 }
 
+// Returns the last microsecond of the five-minute step that holds the newest report, or none if
+// there are no reports. It ignores the start, and reads the whole table.
+pub fn LastSeen.newest(self) -> Moment? { ticks.end_of(try @table.newest()) }
+
 // Returns the table as bytes to store or send, which are a little larger than it is.
 pub fn LastSeen.to_bytes(self) -> List<u8> {
   claim LastSeen.from_bytes(result) == self
@@ -185,6 +189,10 @@ pub fn FirstSeen.merge(edit self, other: FirstSeen) fails Mismatch {
 // Returns the earliest that a key could have been reported, or none if it certainly never was. A
 // key that was never reported can have a time too, from others that share its cells.
 pub fn FirstSeen.earliest(self, key: [u8]) -> Moment? { ticks.start_of(try @table.bound(key)) }
+
+// Returns the last microsecond of the five-minute step that holds the newest report, or none if
+// there are no reports. It reads the whole table.
+pub fn FirstSeen.newest(self) -> Moment? { ticks.end_of(try @table.newest()) }
 
 // Returns the table as bytes to store or send, which are a little larger than it is.
 pub fn FirstSeen.to_bytes(self) -> List<u8> {

@@ -19,7 +19,7 @@ pub type Side = first | last
 // A cell holds a stamp, or this if nothing has been written to it. No stamp is this large.
 const blank: u8 = 255
 
-pub type Block { reference: Tick, cells: [u8; cell_count] }
+pub type Block { pub readonly reference: Tick, cells: [u8; cell_count] }
   claim every cell in @cells { is_valid(cell, @reference) }
 
 pub Block is Bytes, Equal
@@ -195,9 +195,6 @@ pub spec fn Side.is_close(self, bound: Tick?, tick: Tick, now: Tick) -> Bool {
 
   overshoot <= 0 or 7 * overshoot < now - tick
 }
-
-// Lets other modules' claims read the reference.
-pub spec fn Block.counts_from(self) -> Tick { @reference }
 
 // Whether a cell is just what packing this tick once would give, or for none, whether it's blank.
 pub spec fn Block.holds(self, slot: Slot, exact: Tick?) -> Bool {

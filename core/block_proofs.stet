@@ -37,7 +37,7 @@ pub proof fn cell_is_close(
   tick: Tick,
   now: Tick,
 ) {
-  require block.holds(slot, exact), side.covers(tick, exact), block.counts_from() <= now
+  require block.holds(slot, exact), side.covers(tick, exact), block.reference <= now
   claim side.is_close(block.cell_bound(side, slot), tick, now)
 
   if exact is some(held) { stamps.error_is_small(held, block.reference) }

@@ -122,6 +122,15 @@ fn Table.bound_of_hash(self, hash: u64) -> Tick? {
   @blocks[index_of(hash, @blocks.size)].bound(@side, slots_of(hash))
 }
 
+// Returns the tick of the newest report, or none if there are no reports.
+pub fn Table.newest(self) -> Tick? {
+  var newest: Tick = 0
+  for block in @blocks { newest = max(newest, block.reference) }
+
+  // A block's reference is 0 until its first report, and no Moment's tick is that early.
+  if newest == 0 { none } else { newest }
+}
+
 // Saved tables depend on this function, index_of and slots_of. If one of them changed, an old table
 // would look in the wrong cells, and call a busy key idle.
 fn hash_of(key: [u8], seed: u64) -> u64 { xxh.xxh64(key, seed) }
@@ -161,7 +170,7 @@ pub spec fn Table.layout(self) -> Layout { Layout { seed: @seed, block_count: @b
 pub spec fn Table.holds(self, reports: [Report]) -> Bool {
   opaque
   every index, block in @blocks {
-    block.counts_from() == @layout().newest(reports, index) and every slot: Slot {
+    block.reference == @layout().newest(reports, index) and every slot: Slot {
       block.holds(slot, @layout().furthest(@side, reports, index, slot))
     }
   }

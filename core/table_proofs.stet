@@ -33,7 +33,7 @@ proof fn both_merged(a: Table, b: Table, merged: Table, ours: [Report], theirs: 
 
   prove every index, block in merged.blocks {
     every slot: Slot {
-      block.counts_from() == a.layout().newest(ours + theirs, index)
+      block.reference == a.layout().newest(ours + theirs, index)
         and block.holds(slot, a.layout().furthest(a.side, ours + theirs, index, slot))
     }
   } by {
@@ -66,7 +66,7 @@ pub proof fn bound_is_close(table: Table, reports: [Report], key: [u8], at: Mome
   spec tick = ticks.containing(at)
   spec today = ticks.containing(now)
   placed_as_modeled(table, key)
-  prove table.blocks[index].counts_from() <= today
+  prove table.blocks[index].reference <= today
 
   // One of the key's cells has nothing past the tick, and any such cell makes the bound close.
   prove any slot in slots {

@@ -54,6 +54,11 @@ test "a LastSeen that the first version saved starts at the earliest Moment" {
   expect LastSeen.from_bytes(saved_last).start().micros() == -(1 << 59)
 }
 
+test "tables saved by the first version know their newest time" {
+  expect LastSeen.from_bytes(saved_last).newest() == start + 5m - 1us
+  expect FirstSeen.from_bytes(saved_first).newest() == start + 5m - 1us
+}
+
 test "an old saved table gets its true start from a merge with an empty one" {
   june = Moment.from_seconds(1_780_272_000)  // 2026-06-01
   var last = LastSeen.from_bytes(saved_last)

@@ -107,6 +107,17 @@ test "a start raises each last time to just before it, and does no more" (seed: 
   }
 }
 
+test "the newest time ends the newest report's step, whatever the start" (
+  seed: u64,
+  count: u8,
+  began: Moment,
+) {
+  reports = sightings(seed, count)
+  (first, last) = tables_of(reports, 64 * 7, began)
+  expected = reports.map(report => report.at.round_down(5m) + 5m - 1us).max()
+  expect first.newest() == expected and last.newest() == expected
+}
+
 test "tables that differ in size, seed or contents aren't equal" {
   (first, last) = tables_of([Sighting { key: "heron", at: start }], 64)
   expect first != FirstSeen.new(64) and last != LastSeen.new(64, earliest_moment)

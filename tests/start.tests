@@ -68,7 +68,7 @@ test "tables that differ only in their starts aren't equal" {
 test "with no reports, a key is idle since the start and no earlier, even inside a step" {
   start = christmas + each(0s, 150s)
   seen = LastSeen.new(1_000_000, start)
-  expect seen.start() == start
+  expect seen.start() == start and seen.newest() is none
   expect not seen.is_idle_since("budget.xls", july)
   expect not seen.is_idle_since("budget.xls", start - 1us)
   expect seen.is_idle_since("budget.xls", start)
@@ -85,6 +85,7 @@ test "a report from before the start leaves its key's last time just before the 
   expect seen.latest("old.txt") == utc("2026-12-24T23:59:59.999999")
   expect not seen.is_idle_since("old.txt", july)
   expect seen.latest("logo.png") == utc("2026-12-30T12:04:59.999999")
+  expect seen.newest() == seen.latest("logo.png")
 }
 
 fn east_table() -> LastSeen {

@@ -1,0 +1,35 @@
+// Checks the newest time, which shows a broken clock before its table is merged.
+
+import lastseen { FirstSeen, LastSeen, earliest_moment }
+import time
+
+fn utc(text: Str) -> Moment { time.parse("{text}Z") else panic("it's a time") }
+
+test "a FirstSeen's newest time covers a report that no first time shows, and merged ones" {
+  var good = FirstSeen.new(1_000_000), broken = FirstSeen.new(1_000_000)
+  expect good.newest() is none
+
+  good.report("logo.png", utc("2026-12-30T12:01:00"))
+  good.report("logo.png", utc("2020-01-01T00:00:00"))
+  expect good.newest() == utc("2026-12-30T12:04:59.999999")
+
+  broken.report("logo.png", utc("2097-01-01T00:00:00"))
+  expect broken.newest() == utc("2097-01-01T00:04:59.999999")
+
+  good.merge(broken)
+  expect good.newest() == utc("2097-01-01T00:04:59.999999")
+  expect FirstSeen.from_bytes(good.to_bytes()).newest() == good.newest()
+}
+
+test "a report at either end of time gives a newest time" {
+  var first = FirstSeen.new(1_000_000), last = LastSeen.new(1_000_000, Moment.epoch())
+  first.report("logo.png", earliest_moment)
+  last.report("logo.png", earliest_moment)
+  step_end = earliest_moment + 3_423_487us  // The earliest Moment's step began before it.
+  expect first.newest() == step_end and last.newest() == step_end
+
+  dusk = Moment.checked_from_micros(1 << 59) else panic("it's in range")
+  first.report("logo.png", dusk)
+  last.report("logo.png", dusk)
+  expect first.newest() == dusk and last.newest() == dusk
+}
