@@ -158,6 +158,8 @@ For both tables, and every key, moment, seed and size:
 - **Even a hidden key is bounded.** Every key is idle since any moment that's over five minutes
   after the table's newest report, and isn't before its start. No first time is before the table's
   oldest report by more than five minutes and a seventh of the time from that report to the newest.
+- **The newest time is right.** It's never earlier than a report, is less than five minutes after the
+  newest one, and ends a five-minute step or time itself. It's none exactly when there are no reports.
 - A key's cells are chosen by XXH64 of the whole key and the whole seed, as core/model.stet says.
 - A new table has no time for any key, except that a `LastSeen` gives the microsecond before its
   start, if there is one. Its size and seed never change, and `report` and `merge` allocate no memory.
@@ -166,16 +168,18 @@ For both tables, and every key, moment, seed and size:
 
 The claims are in lastseen.stet, and proved.stet joins them up over a table's life.
 
-**Where the proofs stop.** Those about order and about how loose an answer is cover the tables that
-come from `new` by reports, merges, saves and loads. Forged bytes can load as a table with any times
+**Where the proofs stop.** Those about order, the newest time, how loose an answer is and what a
+start leaves unchanged cover the tables that come from `new` by reports, merges, saves and loads.
+Nothing can check that the start you give is true. Forged bytes can load as a table with any times
 in it, though later reports to that table are still safe. The proofs rely on the claims of Stet's
 own libraries for hashing and saving, and they're about one version of this package.
 
 ## What's only tested
 - How many keys are hidden, in both tables, with short keys and with long paths that have a common
   start or end. Also that each bit of the seed changes which ones.
-- That tables of both kinds that the first version saved still load and mean the same, that the
-  saved form of a start doesn't change, and that the hashes are those of xxHash's C library.
+- That tables of both kinds that the first version saved still load and mean the same, with the
+  earliest start and the right newest time. Also that the saved form of a start doesn't change, and
+  that the hashes are those of xxHash's C library.
 - That damaged bytes, and the other kind of table, are refused. The checksum catches accidents, and
   not forgery.
 - That a table takes as much memory as `size_in_bytes()` says, and that the newest 80 minutes are

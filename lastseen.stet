@@ -116,7 +116,13 @@ pub fn LastSeen.is_idle_since(self, key: [u8], since: Moment) -> Bool {
 
 // Returns the last microsecond of the five-minute step that holds the newest report, or none if
 // there are no reports. It ignores the start, and reads the whole table.
-pub fn LastSeen.newest(self) -> Moment? { ticks.end_of(try @table.newest()) }
+pub fn LastSeen.newest(self) -> Moment? {
+  claim every reports: [Report] {
+    if @holds(reports) { is_newest_time(result, reports) }
+  }
+
+  ticks.end_of(try @table.newest())
+}
 
 // Returns the table as bytes to store or send, which are a little larger than it is.
 pub fn LastSeen.to_bytes(self) -> List<u8> {
@@ -192,7 +198,13 @@ pub fn FirstSeen.earliest(self, key: [u8]) -> Moment? { ticks.start_of(try @tabl
 
 // Returns the last microsecond of the five-minute step that holds the newest report, or none if
 // there are no reports. It reads the whole table.
-pub fn FirstSeen.newest(self) -> Moment? { ticks.end_of(try @table.newest()) }
+pub fn FirstSeen.newest(self) -> Moment? {
+  claim every reports: [Report] {
+    if @holds(reports) { is_newest_time(result, reports) }
+  }
+
+  ticks.end_of(try @table.newest())
+}
 
 // Returns the table as bytes to store or send, which are a little larger than it is.
 pub fn FirstSeen.to_bytes(self) -> List<u8> {
@@ -297,6 +309,15 @@ pub proof fn FirstSeen.stays_close(self, reports: [Report], key: [u8], at: Momen
   claim if @earliest(key) is some(earliest) { earliest >= at - max_error(now - at) }
 
   table.bound_is_close(@table, reports, key, at, now)
+}
+
+// Whether a time is no earlier than any report, is less than five minutes after the newest, and
+// ends a five-minute step or time itself. For none, it's whether there are no reports.
+pub spec fn is_newest_time(time: Moment?, reports: [Report]) -> Bool {
+  newest = time else return reports.size == 0
+  every report in reports { report.at <= newest }
+    and any report in reports { newest - report.at < 5m }
+    and ((newest.micros() + 1) % 300_000_000 == 0 or newest.micros() == 1 << 59)
 }
 
 // The most that rounding moves a time of this age, however many reports and merges it has been

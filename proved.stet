@@ -94,6 +94,7 @@ pub fn last_ignores_order(
   proved require starts.size == servers.size
   claim succeeds and result.0 == result.1
   claim succeeds and every key: [u8] { result.0.latest(key) == result.1.latest(key) }
+  claim succeeds and result.0.start() == result.1.start() and result.0.newest() == result.1.newest()
 
   all = servers.flat_map(batch => batch)
   var merged = LastSeen.new(size, earliest_moment, seed)
@@ -138,6 +139,7 @@ pub fn first_ignores_order(
   proved require same_reports(reports, servers.flat_map(batch => batch))
   claim succeeds and result.0 == result.1
   claim succeeds and every key: [u8] { result.0.earliest(key) == result.1.earliest(key) }
+  claim succeeds and result.0.newest() == result.1.newest()
 
   all = servers.flat_map(batch => batch)
   var merged = FirstSeen.new(size, seed)

@@ -45,6 +45,13 @@ pub spec fn Layout.newest(self, reports: [Report], index: Int) -> Tick {
   if @block_of(last.key) == index { max(earlier, ticks.containing(last.at)) } else { earlier }
 }
 
+// Whether a tick is that of the newest report, or for none, whether there are no reports.
+pub spec fn is_newest(tick: Tick?, reports: [Report]) -> Bool {
+  newest = tick else return reports.size == 0
+  every report in reports { ticks.containing(report.at) <= newest }
+    and any report in reports { ticks.containing(report.at) == newest }
+}
+
 // Returns the furthest tick that was reported to a cell, if any was.
 pub spec fn Layout.furthest(self, side: Side, reports: [Report], index: Int, slot: Int) -> Tick? {
   claim every report in reports {

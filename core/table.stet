@@ -124,8 +124,19 @@ fn Table.bound_of_hash(self, hash: u64) -> Tick? {
 
 // Returns the tick of the newest report, or none if there are no reports.
 pub fn Table.newest(self) -> Tick? {
+  claim every reports: [Report] {
+    if @holds(reports) { model.is_newest(result, reports) }
+  } by {
+    references_cover_reports(self, reports)
+  }
+
   var newest: Tick = 0
-  for block in @blocks { newest = max(newest, block.reference) }
+  for index, block in @blocks {
+    invariant every i in 0..index { @blocks[i].reference <= newest }
+    invariant newest == 0 or any i in 0..index { @blocks[i].reference == newest }
+
+    newest = max(newest, block.reference)
+  }
 
   // A block's reference is 0 until its first report, and no Moment's tick is that early.
   if newest == 0 { none } else { newest }

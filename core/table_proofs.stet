@@ -41,6 +41,17 @@ proof fn both_merged(a: Table, b: Table, merged: Table, ours: [Report], theirs: 
   }
 }
 
+// Every report is in some block, whose reference is no earlier.
+proof fn references_cover_reports(table: Table, reports: [Report]) {
+  require table.holds(reports)
+  claim every report in reports {
+    index = index_of(hash_of(report.key, table.seed), table.blocks.size)
+    0 < ticks.containing(report.at) <= table.blocks[index].reference
+  } by {
+    placed_as_modeled(table, report.key)
+  }
+}
+
 // Nothing but its layout and the set of its reports decides what's in a table.
 pub proof fn same_reports_same_table(a: Table, ours: [Report], b: Table, theirs: [Report]) {
   require a.side == b.side, a.seed == b.seed, a.size_in_bytes() == b.size_in_bytes()
