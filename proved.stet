@@ -40,8 +40,10 @@ pub fn never_idle_before_start(edit seen: LastSeen, steps: [Step<LastSeen>]) {
   for i, step in steps {
     invariant seen.size_in_bytes() == (old seen).size_in_bytes()
       and seen.seed() == (old seen).seed()
+
+    // The start never moves back, and is no earlier than any that has been merged in.
     invariant seen.start() >= (old seen).start()
-    invariant merges_start_by(old seen, steps[..i], seen.start())
+      and merges_start_by(old seen, steps[..i], seen.start())
 
     match step {
       :report(other) => seen.report(other.key, other.at)
@@ -102,10 +104,7 @@ pub fn last_ignores_order(
     spec done = servers[..i].flat_map(each => each)
 
     invariant merged.holds(done)
-    invariant merged.size_in_bytes() == size / 64 * 64 and merged.seed() == seed
     invariant merged.start() == (starts[..i].max() else earliest_moment)
-
-    prove all == done + batch + servers[i + 1..].flat_map(each => each)
 
     var server = LastSeen.new(size, starts[i], seed)
     server.report_all(batch)
@@ -121,7 +120,6 @@ fn last_of(size: ByteCount, start: Moment, seed: u64, reports: [Report]) -> Last
   var seen = LastSeen.new(size, start, seed)
   for i, report in reports {
     invariant seen.holds(reports[..i]) and seen.start() == start
-    invariant seen.size_in_bytes() == size / 64 * 64 and seen.seed() == seed
 
     seen.report(report.key, report.at)
   }
