@@ -1,7 +1,8 @@
 // Reports some number of keys over five years, and then checks and times a query for every one.
-// It exits with 1 if any answer is unsafe, or if too few idle keys or new ones are found.
+// It exits with 1 if any answer is unsafe or a newest time is wrong, or if too few idle keys or
+// new ones are found.
 
-import lastseen { FirstSeen, LastSeen, Report, earliest_moment }
+import lastseen { FirstSeen, LastSeen, Report }
 
 const day = 24h
 const start = Moment.from_seconds(1_609_459_200)  // The start of 2021
@@ -36,7 +37,7 @@ fn main() -> u8 {
   count = KeyCount.of(number) else return usage()
 
   size = count / 10 * 8
-  var last = LastSeen.new(size, earliest_moment), first = FirstSeen.new(size)
+  var last = LastSeen.new(size, start), first = FirstSeen.new(size)
   Console.print("{count.with_commas()} keys, in tables of {size.with_commas()} bytes")
 
   timed("report_all", count, () => {
@@ -74,9 +75,15 @@ fn main() -> u8 {
     }
   })
 
-  var merged = LastSeen.new(size, earliest_moment)
+  var merged = LastSeen.new(size, start)
   timed("save, load and merge", count, () => {
     merged.merge(LastSeen.from_bytes(last.to_bytes())) catch e { panic("{e}") }
+  })
+
+  var is_newest_right = false
+  timed("newest, of both", count, () => {
+    expected = time_of(count - 1, count).round_down(5m) + 5m - 1us
+    is_newest_right = merged.newest() == expected and first.newest() == expected
   })
 
   Console.print(
@@ -87,7 +94,7 @@ fn main() -> u8 {
   // Fewer new keys are found, about 86%. The opening is years old, so the 77 days after it are
   // rounded back past it, and those days' keys hide others too.
   found_enough = found * 100 >= idle * 93 and found_new * 100 >= new * 85
-  if unsafe == 0 and found_enough and merged == last { 0 } else { 1 }
+  if unsafe == 0 and is_newest_right and found_enough and merged == last { 0 } else { 1 }
 }
 
 fn usage() -> u8 {
