@@ -145,7 +145,8 @@ For both tables, and every key, moment, seed and size:
 - **Answers are safe.** The last time given is never earlier than a reported time, and the first
   time is never later. A key that's declared idle since a moment has no report at or after it.
 - **No key is idle since before the start** of its table, or of any table that was merged into it.
-  Since any other moment, the answer is that of a table with the same reports and the earliest start.
+  For a moment at or after the start, it answers like a table with the same reports that starts at
+  `earliest_moment`.
 - **Answers stay safe** through any later reports, coarsening, merges, saves and loads. A merge also
   keeps the other table's bounds. It succeeds exactly when the sizes and seeds match, and otherwise
   changes nothing. It gives the later start, and nothing else changes a start.
@@ -155,9 +156,9 @@ For both tables, and every key, moment, seed and size:
   block's newest report, unless the key is hidden. That takes a later report in every one of its
   four cells, or for a `FirstSeen`, an earlier one. A last time may also be raised to just before
   the start.
-- **Even a hidden key is bounded.** Every key is idle since any moment that's over five minutes
-  after the table's newest report, and isn't before its start. No first time is before the table's
-  oldest report by more than five minutes and a seventh of the time from that report to the newest.
+- **Even a hidden key is bounded.** From the start on, every key is idle since any moment that's over
+  five minutes after the table's newest report. No first time is before the table's oldest report by
+  more than five minutes and a seventh of the time from that report to the newest.
 - **The newest time is right.** It's never earlier than a report, is less than five minutes after the
   newest one, and ends a five-minute step or time itself. It's none exactly when there are no reports.
 - A key's cells are chosen by XXH64 of the whole key and the whole seed, as core/model.stet says.
