@@ -93,6 +93,12 @@ pub fn LastSeen.merge(edit self, other: LastSeen) fails Mismatch {
   @start = max(@start, other.start)
 }
 
+// Returns a copy at another size, with the same seed, start and newest time. At a whole multiple of
+// this table's size, every key has the times that it had. At any other, they may be looser.
+pub fn LastSeen.resized(self, size_in_bytes: ByteCount) -> LastSeen {
+  LastSeen { table: @table.resized(size_in_bytes), start: @start }
+}
+
 // Returns the latest that a key could have been seen, or none if it certainly never was. A key that
 // was never reported can have a time too, from others that share its cells.
 pub fn LastSeen.latest(self, key: [u8]) -> Moment? {
@@ -190,6 +196,12 @@ pub fn FirstSeen.merge(edit self, other: FirstSeen) fails Mismatch {
   claim never allocates
 
   @table.merge(other.table)
+}
+
+// Returns a copy at another size, with the same seed and newest time. At a whole multiple of this
+// table's size, every key has the times that it had. At any other, they may be looser.
+pub fn FirstSeen.resized(self, size_in_bytes: ByteCount) -> FirstSeen {
+  FirstSeen { table: @table.resized(size_in_bytes) }
 }
 
 // Returns the earliest that a key could have been reported, or none if it certainly never was. A

@@ -115,6 +115,31 @@ pub fn Table.merge(edit self, other: Table) fails Mismatch {
   }
 }
 
+pub fn Table.resized(self, size: ByteCount) -> Table {
+  var resized = Table.new(@side, size, @seed)
+  resized.absorb(self)
+  resized
+}
+
+// A key's block is chosen by its hash as a fraction of the table, and its slots don't depend on the
+// size. So each block only has to take in the other table's blocks that overlap its fraction.
+fn Table.absorb(edit self, other: Table) {
+  for index in 0..@blocks.size {
+    (from, to) = overlapping(index, @blocks.size, other.blocks.size)
+    for source in from..to { @blocks[index].merge(@side, other.blocks[source]) }
+  }
+}
+
+// Returns the range of another table's blocks that overlap one block of this one.
+fn overlapping(index: Size, count: Size, other_count: Size) -> (Size, Size) {
+  proved require index < count
+  claim result.1 <= other_count
+
+  from = other_count.mul_div(index, count, :floor) else never
+  to = other_count.mul_div(index + 1, count, :ceiling) else never
+  (from, to)
+}
+
 // Returns the furthest tick toward the table's side at which the key could have been reported.
 pub fn Table.bound(self, key: [u8]) -> Tick? { @bound_of_hash(hash_of(key, @seed)) }
 

@@ -66,6 +66,20 @@ test "an old saved table gets its true start from a merge with an empty one" {
   expect last.start() == june and last == tables_from(june).1
 }
 
+test "tables saved by the first version can be grown, and shrunk back to the same bytes" {
+  first = FirstSeen.from_bytes(saved_first)
+  last = LastSeen.from_bytes(saved_last)
+  grown_first = first.resized(2496)
+  grown_last = last.resized(2496)
+  for id in 0..key_count {
+    expect grown_first.earliest(key_of(id)) == first.earliest(key_of(id))
+    expect grown_last.latest(key_of(id)) == last.latest(key_of(id))
+  }
+
+  expect grown_first.resized(832).to_bytes() == saved_first
+  expect grown_last.resized(832).to_bytes() == saved_last
+}
+
 // A start goes between the first version's table and the checksum. These endings were worked out
 // apart from this package. Users' tables have them too, so they may not change either.
 test "a table with a start is still saved as the same bytes, and they still mean the same" {

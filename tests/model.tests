@@ -126,3 +126,90 @@ test "tables that differ in size, seed or contents aren't equal" {
   expect FirstSeen.new(size, seed) != FirstSeen.new(64)
   expect LastSeen.new(size, earliest_moment, seed) != LastSeen.new(64, earliest_moment)
 }
+
+// Small enough that sizes often divide each other, and that keys often share cells.
+type BlockCount = Int where 1 <= it <= 12
+
+test "no resize makes a key's history shorter, or changes the start or the newest time" (
+  seed: u64,
+  count: u8,
+  began: Moment,
+  from: BlockCount,
+  to: BlockCount,
+) {
+  (first, last) = tables_of(sightings(seed, count), 64 * from, began)
+  new_first = first.resized(64 * to)
+  new_last = last.resized(64 * to)
+  expect new_first.newest() == first.newest() and new_last.newest() == last.newest()
+  expect new_last.start() == began
+
+  for id in 0..100 {  // Half of these are never reported.
+    key = "key {id}"
+    if first.earliest(key) is some(was) { expect new_first.earliest(key) is some(at) and at <= was }
+    if last.latest(key) is some(was) { expect new_last.latest(key) is some(at) and at >= was }
+  }
+}
+
+test "growing by a whole multiple changes no key's times" (
+  seed: u64,
+  count: u8,
+  from: BlockCount,
+  times: BlockCount,
+) {
+  (first, last) = tables_of(sightings(seed, count), 64 * from)
+  new_first = first.resized(64 * from * times)
+  new_last = last.resized(64 * from * times)
+  for id in 0..100 {
+    key = "key {id}"
+    expect new_first.earliest(key) == first.earliest(key)
+    expect new_last.latest(key) == last.latest(key)
+  }
+}
+
+test "at a size that divides all of its sizes, a table is one that always had that size" (
+  seed: u64,
+  base: BlockCount,
+  multiples: [BlockCount; 3],
+) {
+  var (first, last) = tables_of([], 64 * base), all = List<Sighting>()
+  for i, multiple in multiples {
+    first = first.resized(64 * base * multiple)
+    last = last.resized(64 * base * multiple)
+    for report in sightings(seed +% u64(i), 30) {
+      first.report(report.key, report.at)
+      last.report(report.key, report.at)
+      all.push(report)
+    }
+  }
+
+  expect (first.resized(64 * base), last.resized(64 * base)) == tables_of(all, 64 * base)
+}
+
+test "any resize is the same as growing to a common multiple and then shrinking" (
+  seed: u64,
+  count: u8,
+  from: BlockCount,
+  to: BlockCount,
+) {
+  (first, last) = tables_of(sightings(seed, count), 64 * from)
+  expect first.resized(64 * to) == first.resized(64 * from * to).resized(64 * to)
+  expect last.resized(64 * to) == last.resized(64 * from * to).resized(64 * to)
+}
+
+test "resizing and then merging is the same as merging and then resizing" (
+  seed: u64,
+  starts: [Moment; 2],
+  from: BlockCount,
+  to: BlockCount,
+) {
+  var (first, last) = tables_of(sightings(seed, 30), 64 * from, starts[0])
+  (their_first, their_last) = tables_of(sightings(~seed, 30), 64 * from, starts[1])
+
+  var new_first = first.resized(64 * to), new_last = last.resized(64 * to)
+  new_first.merge(their_first.resized(64 * to))
+  new_last.merge(their_last.resized(64 * to))
+
+  first.merge(their_first)
+  last.merge(their_last)
+  expect new_first == first.resized(64 * to) and new_last == last.resized(64 * to)
+}
