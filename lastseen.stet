@@ -93,6 +93,15 @@ pub fn LastSeen.merge(edit self, other: LastSeen) fails Mismatch {
   @start = max(@start, other.start)
 }
 
+// Does what merging a copy of the other table at this one's size would, without making the copy. It
+// only fails if the seeds differ.
+pub fn LastSeen.merge_any_size(edit self, other: LastSeen) fails Mismatch {
+  claim never allocates
+
+  @table.merge_any_size(other.table)
+  @start = max(@start, other.start)
+}
+
 // Returns a copy at another size, with the same seed, start and newest time. At a whole multiple of
 // this table's size, every key has the times that it had. At any other, they may be looser.
 pub fn LastSeen.resized(self, size_in_bytes: ByteCount) -> LastSeen {
@@ -196,6 +205,14 @@ pub fn FirstSeen.merge(edit self, other: FirstSeen) fails Mismatch {
   claim never allocates
 
   @table.merge(other.table)
+}
+
+// Does what merging a copy of the other table at this one's size would, without making the copy. It
+// only fails if the seeds differ.
+pub fn FirstSeen.merge_any_size(edit self, other: FirstSeen) fails Mismatch {
+  claim never allocates
+
+  @table.merge_any_size(other.table)
 }
 
 // Returns a copy at another size, with the same seed and newest time. At a whole multiple of this

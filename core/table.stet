@@ -115,6 +115,13 @@ pub fn Table.merge(edit self, other: Table) fails Mismatch {
   }
 }
 
+pub fn Table.merge_any_size(edit self, other: Table) fails Mismatch {
+  proved require @side == other.side
+
+  if @seed != other.seed { fail :different_seeds }
+  @absorb(other)
+}
+
 pub fn Table.resized(self, size: ByteCount) -> Table {
   var resized = Table.new(@side, size, @seed)
   resized.absorb(self)

@@ -213,3 +213,56 @@ test "resizing and then merging is the same as merging and then resizing" (
   last.merge(their_last)
   expect new_first == first.resized(64 * to) and new_last == last.resized(64 * to)
 }
+
+test "a merge across sizes is the same as resizing the other table and merging that" (
+  seed: u64,
+  starts: [Moment; 2],
+  ours: BlockCount,
+  theirs: BlockCount,
+) {
+  var (first, last) = tables_of(sightings(seed, 30), 64 * ours, starts[0])
+  (their_first, their_last) = tables_of(sightings(~seed, 30), 64 * theirs, starts[1])
+
+  var expected_first = their_first.resized(64 * ours), expected_last = their_last.resized(64 * ours)
+  expected_first.merge(first)
+  expected_last.merge(last)
+
+  first.merge_any_size(their_first)
+  last.merge_any_size(their_last)
+  expect first == expected_first and last == expected_last
+}
+
+// Either a report, or the merge of another server's table.
+type Step = report(Sighting) | merge(Server)
+data Server { seed: u64, blocks: BlockCount, began: Moment }
+
+fn tables_after(steps: [Step], size: lastseen.ByteCount) -> (FirstSeen, LastSeen) {
+  var (first, last) = tables_of([], size)
+  for step in steps {
+    match step {
+      :report(report) => {
+        first.report(report.key, report.at)
+        last.report(report.key, report.at)
+      }
+      :merge(other) => {
+        theirs = tables_of(sightings(other.seed, 10), 64 * other.blocks, other.began)
+        first.merge_any_size(theirs.0)
+        last.merge_any_size(theirs.1)
+      }
+    }
+  }
+
+  (first, last)
+}
+
+test "the order of reports and of merges across sizes changes no table" (
+  seed: u64,
+  blocks: BlockCount,
+  servers: [Server; 3],
+) {
+  steps = sightings(seed, 20).map(report => Step.report(report))
+    + servers.map(server => Step.merge(server))
+  var shuffled = steps + steps, rng = random.new(seed)
+  rng.shuffle(edit shuffled)
+  expect tables_after(shuffled, 64 * blocks) == tables_after(steps, 64 * blocks)
+}

@@ -26,8 +26,8 @@ test "a table that's a week old calls no key idle for 180 days" {
 // All that a server saw, including what came before it began to record.
 data Server { start: Moment, sightings: List<(u8, Moment)> }
 
-fn Server.table(self) -> LastSeen {
-  var seen = LastSeen.new(64, @start)
+fn Server.table(self, size: lastseen.ByteCount = 64) -> LastSeen {
+  var seen = LastSeen.new(size, @start)
   for (key, at) in @sightings {
     if at >= @start { seen.report([key], at) }
   }
@@ -47,6 +47,18 @@ test "no key is idle since any server saw it, recorded or not" (
       expect not seen.is_idle_since([key], at)
       expect seen.latest([key]) is some(latest) and latest >= at
     }
+  }
+}
+
+test "no key is idle since any server saw it, when their tables differ in size" (
+  ours: Server,
+  others: List<(Server, u8)>,
+) {
+  var seen = ours.table(64 * 3)
+  for (other, blocks) in others { seen.merge_any_size(other.table(64 * (1 + Int(blocks) % 8))) }
+
+  for server in [ours] + others.map(((other, _)) => other) {
+    for (key, at) in server.sightings { expect not seen.is_idle_since([key], at) }
   }
 }
 
