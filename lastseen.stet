@@ -18,6 +18,9 @@ pub type ByteCount = table.ByteCount
 // One sighting in a batch, written as `Report { key, at }`. It borrows its key.
 pub type Report = table.Report
 
+// A share of keys in millionths, from 0 to 1,000,000.
+pub type Share = table.Share
+
 // Why two tables can't be merged: `:different_sizes` or `:different_seeds`.
 pub type Mismatch = table.Mismatch
 
@@ -129,6 +132,17 @@ pub fn LastSeen.is_idle_since(self, key: [u8], since: Moment) -> Bool {
   latest < since
 }
 
+// Returns the share of never-reported keys that wouldn't be called idle since a moment, rounded up.
+// Before the start, that's all of them. It reads the whole table.
+pub fn LastSeen.hidden_share(self, since: Moment) -> Share {
+  claim never allocates
+
+  if since < @start { return table.whole_share }
+
+  // A tick from before any Moment, which only forged bytes have, counts as the earliest one.
+  @table.hidden_share(if since == earliest_moment { 0 } else { ticks.containing(since) })
+}
+
 // Returns the last microsecond of the five-minute step that holds the newest report, or none if
 // there are no reports. It ignores the start, and reads the whole table.
 pub fn LastSeen.newest(self) -> Moment? {
@@ -224,6 +238,15 @@ pub fn FirstSeen.resized(self, size_in_bytes: ByteCount) -> FirstSeen {
 // Returns the earliest that a key could have been reported, or none if it certainly never was. A
 // key that was never reported can have a time too, from others that share its cells.
 pub fn FirstSeen.earliest(self, key: [u8]) -> Moment? { ticks.start_of(try @table.bound(key)) }
+
+// Returns the share of never-reported keys that would be given a first time before a moment,
+// rounded up. It reads the whole table.
+pub fn FirstSeen.hidden_share(self, before: Moment) -> Share {
+  claim never allocates
+
+  if before == earliest_moment { return 0 }
+  @table.hidden_share(ticks.containing(before - 1us))
+}
 
 // Returns the last microsecond of the five-minute step that holds the newest report, or none if
 // there are no reports. It reads the whole table.

@@ -10,6 +10,13 @@ import ./ticks { Tick }
 pub const cell_count = 60
 pub const cells_per_key = 4
 
+// Each of a key's cells is in a different lane of its block, so no two of them are the same.
+pub const lane_size = cell_count / cells_per_key
+
+// A place is one cell from each lane, and every key has one.
+pub const place_count = lane_size.pow(cells_per_key)
+
+pub type Lane = Int where 0 <= it < cells_per_key
 pub type Slot = Int where 0 <= it < cell_count
 pub type Slots = [Slot; cells_per_key]
 
@@ -114,6 +121,29 @@ pub fn Block.bound(self, side: Side, slots: Slots) -> Tick? {
   }
 
   side.bound(tightest, @reference)
+}
+
+// Returns how many places have a bound that allows for a tick.
+pub fn Block.hidden_places(self, side: Side, tick: Tick) -> Int {
+  claim 0 <= result <= place_count
+
+  if side is :last and tick > @reference { return 0 }
+
+  // Packing the tick once is much faster than unpacking every cell.
+  stamp = stamps.pack(min(tick, @reference), @reference)
+  (low, high) = match side {
+    :first => (stamp, blank - 1)
+    :last => (u8(0), stamp)
+  }
+
+  @count_in_lane(0, low, high) * @count_in_lane(1, low, high) * @count_in_lane(2, low, high)
+    * @count_in_lane(3, low, high)
+}
+
+inline fn Block.count_in_lane(self, lane: Lane, low: u8, high: u8) -> Int {
+  claim 0 <= result <= lane_size
+
+  @cells[lane * lane_size..(lane + 1) * lane_size].count(cell => low <= cell <= high)
 }
 
 pub fn Block.cell_bound(self, side: Side, slot: Slot) -> Tick? {

@@ -42,3 +42,30 @@ test "each cell is its exact tick, packed just once" (side: Side, reports: List<
     expect block.cells[slot] == (exact.map(tick => stamps.pack(tick, block.reference)) else blank)
   }
 }
+
+// Asks about each of a block's places in turn.
+fn hidden_one_by_one(block: Block, side: Side, tick: Tick) -> Int {
+  var hidden = 0
+  for n in 0..50_625 {
+    slots: Slots = [n % 15, 15 + n / 15 % 15, 30 + n / 225 % 15, 45 + n / 3375]
+    bound = block.bound(side, slots) else continue
+    hidden += Int(if side is :first { bound <= tick } else { bound >= tick })
+  }
+
+  hidden
+}
+
+test "the hidden places are those that a query would find" {
+  side = each(Side.all)
+  var block = Block.new()
+  for n in 0..20 {
+    slots: Slots = [n % 15, 15 + n * 2 % 13, 30 + n * 3 % 14, 45 + n * 5 % 11]
+    block.report(side, slots, u32(1000 + n * 7 % 20 * 3))
+  }
+
+  // The reference is 1057, and older ticks share stamps in twos and fours.
+  ticks: List<Tick> = [0, 999, 1000, 1003, 1004, 1025, 1026, 1039, 1040, 1048, 1057, 1058]
+  for tick in ticks {
+    expect block.hidden_places(side, tick) == hidden_one_by_one(block, side, tick)
+  }
+}

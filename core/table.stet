@@ -5,19 +5,21 @@ part table_proofs
 import bytes { Bytes }
 import splitmix
 import xxh
-import ./block { Block, Side, Slot, Slots, cell_count, cells_per_key }
+import ./block { Block, Side, Slot, Slots, cells_per_key, lane_size, place_count }
 import ./model { Layout }
 import ./ticks { Tick }
 
 const block_bytes = 64
 
-// Each of a key's cells is in a different lane of its block, so no two of them are the same.
-const lane_size = cell_count / cells_per_key
-
 // How many reports ahead a batch asks for a block, so that it's in the cache when its turn comes.
 const lookahead = 12
 
 pub type ByteCount = Size where it >= block_bytes
+
+// A share in millionths.
+pub type Share = Int where 0 <= it <= whole_share
+
+pub const whole_share = 1_000_000
 
 pub type Table { pub readonly side: Side, pub readonly seed: u64, blocks: List<Block> }
   where blocks.size > 0
@@ -172,6 +174,18 @@ pub fn Table.newest(self) -> Tick? {
 
   // A block's reference is 0 until its first report, and no Moment's tick is that early.
   if newest == 0 { none } else { newest }
+}
+
+// Returns the share of places whose bound allows for a tick, rounded up.
+pub fn Table.hidden_share(self, tick: Tick) -> Share {
+  var hidden = 0
+  for index, block in @blocks {
+    invariant 0 <= hidden <= index * place_count
+
+    hidden += block.hidden_places(@side, tick)
+  }
+
+  whole_share.mul_div(hidden, @blocks.size * place_count, :ceiling) else never
 }
 
 // Saved tables depend on this function, index_of and slots_of. If one of them changed, an old table

@@ -266,3 +266,45 @@ test "the order of reports and of merges across sizes changes no table" (
   rng.shuffle(edit shuffled)
   expect tables_after(shuffled, 64 * blocks) == tables_after(steps, 64 * blocks)
 }
+
+fn shares_of(tables: (FirstSeen, LastSeen), moment: Moment) -> [Int; 2] {
+  [tables.0.hidden_share(moment), tables.1.hidden_share(moment)]
+}
+
+test "no report, merge or resize lowers a hidden share, and growing by a multiple keeps it" (
+  seed: u64,
+  from: BlockCount,
+  to: BlockCount,
+) {
+  reports = sightings(seed, 60)
+  ours = tables_of(reports[..30], 64 * from)
+  theirs = tables_of(reports[30..], 64 * to)
+
+  var merged = copy ours
+  merged.0.merge_any_size(theirs.0)
+  merged.1.merge_any_size(theirs.1)
+  told = tables_of(reports[..31], 64 * from)
+  resized = (ours.0.resized(64 * to), ours.1.resized(64 * to))
+  grown = (ours.0.resized(64 * from * to), ours.1.resized(64 * from * to))
+
+  for report in reports {
+    expect shares_of(grown, report.at) == shares_of(ours, report.at)
+    for (was, now) in [(ours, told), (ours, resized), (ours, merged), (theirs, merged)] {
+      for kind in 0..2 {
+        expect shares_of(now, report.at)[kind] >= shares_of(was, report.at)[kind]
+      }
+    }
+  }
+}
+
+test "a hidden share is zero just beyond the furthest time that a key has" (
+  seed: u64,
+  blocks: BlockCount,
+) {
+  reports = sightings(seed, 20)
+  (first, last) = tables_of(reports, 64 * blocks)
+  oldest = reports.filter_map(report => first.earliest(report.key)).min() else panic("there's one")
+  newest = reports.filter_map(report => last.latest(report.key)).max() else panic("there's one")
+  expect first.hidden_share(oldest) == 0 and first.hidden_share(oldest + 1us) > 0
+  expect last.hidden_share(newest + 1us) == 0 and last.hidden_share(newest) > 0
+}

@@ -1,0 +1,86 @@
+// Checks the hidden share, which shows when a table needs to grow.
+
+import lastseen { FirstSeen, LastSeen, Report, earliest_moment }
+import time
+
+const start = Moment.from_seconds(1_704_067_200)  // The start of 2024
+
+fn utc(text: Str) -> Moment { time.parse("{text}Z") else panic("it's a time") }
+
+test "an empty LastSeen hides every key before its start, and none from then on" {
+  began = start + each(0s, 150s)
+  seen = LastSeen.new(64, began)
+  expect seen.hidden_share(began) == 0 and seen.hidden_share(began - 1us) == 1_000_000
+}
+
+fn last_with_logo(size: lastseen.ByteCount) -> LastSeen {
+  var seen = LastSeen.new(size, start)
+  seen.report("logo.png", utc("2026-12-30T12:01:00"))
+  seen
+}
+
+test "one report hides one place until its step ends, and each copy of it once grown" {
+  (seen, share) = each(
+    (last_with_logo(64), 20),
+    (last_with_logo(64).resized(6400), 20),
+    (last_with_logo(6400), 1),
+  )
+
+  expect seen.hidden_share(utc("2026-12-30T12:04:59.999999")) == share
+  expect seen.hidden_share(utc("2026-12-30T12:05:00")) == 0
+}
+
+test "a FirstSeen hides a place from just after its report's step begins" {
+  var seen = FirstSeen.new(64)
+  seen.report("logo.png", utc("2026-12-30T12:01:00"))
+  expect seen.hidden_share(utc("2026-12-30T12:00:00")) == 0
+  expect seen.hidden_share(utc("2026-12-30T12:00:00.000001")) == 20
+}
+
+test "a share can be asked for at either end of time" {
+  dusk = Moment.checked_from_micros(1 << 59) else panic("it's in range")
+  var first = FirstSeen.new(64), last = LastSeen.new(64, earliest_moment)
+  expect first.hidden_share(dusk) == 0 and last.hidden_share(earliest_moment) == 0
+
+  first.report("logo.png", earliest_moment)
+  last.report("logo.png", earliest_moment)
+  expect first.hidden_share(earliest_moment) == 0 and last.hidden_share(earliest_moment) == 20
+  expect first.hidden_share(earliest_moment + 1us) == 20 and last.hidden_share(dusk) == 0
+
+  last.report("logo.png", dusk)
+  expect first.hidden_share(dusk) == 20 and last.hidden_share(dusk) == 20
+}
+
+fn keys(prefix: Str, count: Size) -> List<Text> { List.filled_by(count, id => "{prefix}/{id}") }
+
+fn all_at(names: [Text], at: Moment) -> List<Report> { names.map(key => Report { key, at }) }
+
+test "a grown LastSeen recovers once its older reports have aged" {
+  hot = keys("hot", 80_000)
+  january = utc("2026-01-01T00:00:00")
+  var small = LastSeen.new(160_000, start)
+  small.report_all(all_at(hot, january))
+  var grown = small.resized(640_000)
+  expect small.hidden_share(january) == 616_490 and grown.hidden_share(january) == 616_490
+
+  small.report_all(all_at(hot, utc("2026-12-30T00:00:00")))
+  grown.report_all(all_at(hot, utc("2026-12-30T00:00:00")))
+  july = utc("2026-07-05T00:00:00")
+  expect small.hidden_share(july) == 616_490 and grown.hidden_share(july) == 41_777
+
+  cold = keys("cold", 100_000)
+  expect cold.count(key => small.is_idle_since(key, july)) == 38_361
+  expect cold.count(key => grown.is_idle_since(key, july)) == 95_828
+}
+
+test "a grown FirstSeen never recovers" {
+  hot = keys("hot", 80_000)
+  var small = FirstSeen.new(160_000)
+  small.report_all(all_at(hot, utc("2026-01-01T00:00:00")))
+  var grown = small.resized(640_000)
+
+  small.report_all(all_at(hot, utc("2026-12-30T00:00:00")))
+  grown.report_all(all_at(hot, utc("2026-12-30T00:00:00")))
+  july = utc("2026-07-05T00:00:00")
+  expect small.hidden_share(july) == 616_490 and grown.hidden_share(july) == 616_490
+}
