@@ -1,7 +1,8 @@
 // A cleanup job. For years, two servers have each noted when files are opened. The job merges their
-// tables to find the files that are over 180 days old, and that nobody has opened in that time.
+// tables, which differ in size, to find the files that are over 180 days old, and that nobody has
+// opened in that time.
 
-import lastseen { FirstSeen, LastSeen }
+import lastseen { ByteCount, FirstSeen, LastSeen }
 import time
 
 const day = 24h
@@ -14,8 +15,8 @@ data Visit { file: Str, days_ago: Int }
 type Server { first: FirstSeen, last: LastSeen }
 
 // The server has noted every visit since `start`.
-fn server_with(start: Moment, visits: [Visit]) -> Server {
-  var server = Server { first: FirstSeen.new(4096), last: LastSeen.new(4096, start) }
+fn server_with(size: ByteCount, start: Moment, visits: [Visit]) -> Server {
+  var server = Server { first: FirstSeen.new(size), last: LastSeen.new(size, start) }
   for visit in visits {
     at = now - day * visit.days_ago
     server.first.report(visit.file, at)
@@ -39,17 +40,17 @@ fn Server.can_delete(self, file: File) -> Bool {
 fn date_of(moment: Moment) -> Text { time.format(moment).first_bytes(10) }
 
 fn main() {
-  var east = server_with(now - 1200 * day, [
+  var east = server_with(4096, now - 1200 * day, [
     Visit { file: "budget.xls", days_ago: 400 },
     Visit { file: "logo.png", days_ago: 300 },
     Visit { file: "budget.xls", days_ago: 900 },
   ])
 
-  west = server_with(now - 1000 * day, [Visit { file: "logo.png", days_ago: 2 }])
+  west = server_with(1024, now - 1000 * day, [Visit { file: "logo.png", days_ago: 2 }])
 
   // Merge every server's table before asking. By itself, east's would call the logo idle.
-  east.first.merge(west.first)
-  east.last.merge(west.last)
+  east.first.merge_any_size(west.first)
+  east.last.merge_any_size(west.last)
 
   files = [
     File { name: "budget.xls", made: now - 900 * day },
