@@ -178,14 +178,14 @@ pub fn Table.newest(self) -> Tick? {
 
 // Returns the share of places whose bound allows for a tick, rounded up.
 pub fn Table.hidden_share(self, tick: Tick) -> Share {
-  var hidden = 0
+  var hidden: i128 = 0
   for index, block in @blocks {
     invariant 0 <= hidden <= index * place_count
 
     hidden += block.hidden_places(@side, tick)
   }
 
-  whole_share.mul_div(hidden, @blocks.size * place_count, :ceiling) else never
+  Int(i128(whole_share).mul_div(hidden, i128(@blocks.size) * place_count, :ceiling) else never)
 }
 
 // Saved tables depend on this function, index_of and slots_of. If one of them changed, an old table
