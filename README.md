@@ -29,18 +29,20 @@ fn main() {
 }
 ```
 
-demo/main.stet is a cleanup job that merges the tables of two servers.
+demo/main.stet is a cleanup job that merges the tables of two servers, which differ in size.
 
 | `LastSeen` | What it does |
 |-|-|
 | `new(size_in_bytes, start, seed = 0)` | Makes an empty table. The start is the moment since which its server's sightings have all been recorded. `start()` reads it back exactly. |
 | `latest(key)` | Returns the latest that the key could have been seen, and never earlier than one microsecond before the start. It's none if the key certainly never was, so only in a table that starts at `earliest_moment`. |
 | `is_idle_since(key, moment)` | Returns true only if the key wasn't seen at or after that moment. It's false for any moment before the start. |
+| `hidden_share(moment)` | Returns the share of never-reported keys that wouldn't be called idle since that moment. It's all of them for a moment before the start. |
 
 | `FirstSeen` | What it does |
 |-|-|
 | `new(size_in_bytes, seed = 0)` | Makes an empty table. It has no start. |
 | `earliest(key)` | Returns the earliest that the key could have been reported, or none if it certainly never was. A first time only speaks of what was reported, so the key may have been in use long before it. |
+| `hidden_share(moment)` | Returns the share of never-reported keys that would be given a first time before that moment. |
 
 | Both | What it does |
 |-|-|
@@ -48,6 +50,8 @@ demo/main.stet is a cleanup job that merges the tables of two servers.
 | `report(key, at)` | Records a sighting. A key is any text or bytes, such as `u64(id).le_bytes()`. Any `Moment` is accepted, in any order, even from before the start. No report changes the start. |
 | `report_all(reports)` | Does the same for a list of `Report { key, at }`, about four times as fast on a large table. It takes 8 bytes for each report while it runs. |
 | `merge(other)` | Adds another table's reports, and a `LastSeen` gets the later of the two starts. It fails, and changes nothing, if the sizes or seeds differ. |
+| `merge_any_size(other)` | Does the same for a table of any size, as if that had first been resized to match, but takes no memory. It fails, and changes nothing, if the seeds differ. |
+| `resized(size_in_bytes)` | Returns a copy at any size that `new` takes, with the same seed, start and newest time. It takes no memory beyond the copy. See [Growing a table](#growing-a-table). |
 | `newest()` | Returns the last microsecond of the five-minute step that holds the newest report, merged ones included, or the latest `Moment` if that comes first. It's none without reports. It ignores the start, and reads the whole table. |
 | `to_bytes()`, `from_bytes(data)` | Saves and loads a table, using memory for a whole copy of it. Loading refuses damaged bytes, and the other kind of table. |
 | `a == b` | Tells whether two tables have the same size, seed and contents, and for a `LastSeen`, the same start. |
@@ -121,6 +125,91 @@ report since that moment.
 Someone who chooses keys can hide one on purpose, and so keep it from being cleaned up. A secret
 seed doesn't prevent that, since keys of 64 bytes or more can be made to collide under every seed.
 Hostile keys are out of scope, and so are forged bytes.
+
+## Growing a table
+`hidden_share` tells you when. Ask it about the moment that your cleanup asks about. The answer is
+in millionths, rounded up, so 40,000 means that 4% of idle keys are missed. It's an exact count of
+the places that a key can have, and it reads the whole table, faster than a merge does.
+
+Grow a `LastSeen` once that's over about 10%. To get it back to about 4%:
+
+| Hidden share | Multiply `size_in_bytes()` by |
+|-:|-:|
+| up to 21% | 2 |
+| up to 62% | 4 |
+| up to 95% | 8 |
+| more | 16, or as much as gives 8 bytes to each active key |
+
+**Growing doesn't lower the share at once.** A copy can't tell which keys its cells came from, so
+old reports hide as much as they did. Only later ones use the whole new size. A nightly job that
+grows whenever the share is high would therefore never stop. This one waits for the old reports to
+age, before it looks again:
+
+```stet
+import local/lastseen { LastSeen }
+
+const day = 24h
+const largest_size = 1_000_000_000  // What you can spare. No size cures a broken clock's reports.
+
+// Save `wait_until` along with the table, or each restart would grow it again.
+type Server { seen: LastSeen, wait_until: Moment }
+
+fn Server.grow_if_needed(edit self, now: Moment) {
+  cutoff = now - 180 * day
+  if now < @wait_until or cutoff < @seen.start() { return }  // The share says nothing of the size.
+
+  share = @seen.hidden_share(cutoff)
+  size = @seen.size_in_bytes() * if share > 620_000 { 8 } else if share > 210_000 { 4 } else { 2 }
+  if share <= 100_000 or size > largest_size { return }
+  @seen = @seen.resized(size)
+
+  // Rounding moves a report by up to a seventh of its age, so 180 days can take just over 210.
+  @wait_until = now + 211 * day
+}
+
+fn main() {
+  start = Moment.from_seconds(1_767_225_600)  // The start of 2026
+  var server = Server { seen: LastSeen.new(8192, start), wait_until: start }
+  for night in 1..=800 {
+    now = start + day * night
+    active_keys = if night <= 250 { 1000 } else { 4000 }
+    for id in 0..active_keys { server.seen.report("file {id}", now) }
+    server.grow_if_needed(now)
+
+    if night % 200 == 0 {
+      percent = server.seen.hidden_share(now - 180 * day) / 10_000
+      Console.print("night {night}: {server.seen.size_in_bytes()} bytes, {percent}% hidden")
+    }
+  }
+}
+```
+```text
+night 200: 8192 bytes, 3% hidden
+night 400: 32768 bytes, 59% hidden
+night 600: 32768 bytes, 3% hidden
+night 800: 32768 bytes, 3% hidden
+```
+
+If you merge servers' tables, ask the merged one, and grow them all. Reports that come through a
+small table hide as much in a large one, so growing just the merged table doesn't help with those.
+
+**Whole multiples of the rounded size are best,** so multiply `size_in_bytes()`, and not the number
+that you gave `new`. At any other larger size, many new blocks take on the reports of two old ones.
+Growing by just one block can take the share from 4% to 21%. The same goes for `merge_any_size`, so
+give your servers sizes that divide each other, such as powers of two.
+
+| A copy at | Is |
+|-|-|
+| The same size | Equal. |
+| A whole multiple | A table in which every key has the times that it had, with the same hidden share. |
+| A size that divides every size that its reports have been kept at | Equal to a table that had that size all along. |
+| Any other size | What growing to a common multiple and then shrinking would give. Its answers are safe, but may be looser. |
+
+**A `FirstSeen` never recovers what's already hidden,** because its oldest reports are the ones that
+hide, and they never stop counting. Growing only slows the rise, so it has to grow early. Ask for
+its share at the present moment, and grow it while that's well under what you can accept, such as
+at 1%. The share won't ever fall, so note it, and only grow again once it has risen, say by another
+point.
 
 ## How it works
 A key is hashed to four one-byte cells in one 64-byte block. Each cell keeps the latest (or earliest)

@@ -84,3 +84,22 @@ test "a grown FirstSeen never recovers" {
   july = utc("2026-07-05T00:00:00")
   expect small.hidden_share(july) == 616_490 and grown.hidden_share(july) == 616_490
 }
+
+// 80,000 keys are active, in a table that has this many bytes for each.
+fn last_with_bytes_per_key(bytes: Size) -> LastSeen {
+  var seen = LastSeen.new(80_000 * bytes, start)
+  seen.report_all(all_at(keys("hot", 80_000), start))
+  seen
+}
+
+fn percent_hidden(seen: LastSeen) -> Int { (seen.hidden_share(start) + 5000) / 10_000 }
+
+test "the README's shares are those of tables that are 2, 4 and 8 times too small" {
+  (bytes, percent) = each((8, 4), (4, 21), (2, 62), (1, 95))
+  expect percent_hidden(last_with_bytes_per_key(bytes)) == percent
+}
+
+test "growing by one block takes the share from 4% to 21%" {
+  seen = last_with_bytes_per_key(8)
+  expect percent_hidden(seen) == 4 and percent_hidden(seen.resized(seen.size_in_bytes() + 64)) == 21
+}
