@@ -34,6 +34,7 @@ pub Block is Bytes, Equal
 pub fn Block.new() -> Block {
   claim every side: Side, slot: Slot { result.cell_bound(side, slot) is none }
   claim result.reference == 0 and every slot: Slot { result.holds(slot, none) }
+  claim every side: Side, upper: Block { upper.includes(side, result) }
 
   Block { reference: 0, cells: [blank; cell_count] }
 }
@@ -43,6 +44,11 @@ pub fn Block.report(edit self, side: Side, slots: Slots, tick: Tick) {
   claim every slot in slots { side.covers(@cell_bound(side, slot), tick) }
   claim @covers(side, old self)
   claim @follows(side, old self, slots, tick)
+  claim every upper: Block {
+    upper.includes(side, self) == (upper.includes(side, old self) and upper.has(side, slots, tick))
+  } by {
+    report_adds_no_more(side, old self, self, slots, tick, upper)
+  }
 
   if tick > @reference { @advance(tick) }
   spec advanced = self
@@ -77,6 +83,11 @@ inline fn Block.write(edit self, side: Side, slot: Slot, cell: u8) {
 pub fn Block.merge(edit self, side: Side, other: Block) {
   claim @covers(side, old self) and @covers(side, other)
   claim @is_merge_of(side, old self, other)
+  claim every upper: Block {
+    upper.includes(side, self) == (upper.includes(side, old self) and upper.includes(side, other))
+  } by {
+    merge_adds_no_more(side, old self, other, self, upper)
+  }
 
   var aligned = other
   if @reference < aligned.reference { @advance(aligned.reference) }
@@ -208,6 +219,19 @@ pub spec fn Block.covers(self, side: Side, other: Block) -> Bool {
   every slot in 0..cell_count {
     side.covers(@cell_bound(side, slot), other.cell_bound(side, slot))
   }
+}
+
+// Whether merging another block into this one would add nothing. This orders blocks, and a report
+// or a merge gives the least block that includes what went into it.
+pub spec fn Block.includes(self, side: Side, other: Block) -> Bool {
+  opaque
+  @reference >= other.reference and @covers(side, other)
+}
+
+// Whether reporting a tick to these cells would add nothing.
+pub spec fn Block.has(self, side: Side, slots: Slots, tick: Tick) -> Bool {
+  opaque
+  @reference >= tick and every slot in slots { side.covers(@cell_bound(side, slot), tick) }
 }
 
 // Returns whichever of two ticks lies further toward this side, if there is one.

@@ -42,3 +42,87 @@ pub proof fn cell_is_close(
 
   if exact is some(held) { stamps.error_is_small(held, block.reference) }
 }
+
+// Any cell, even a forged one, is what packing its own bound would give.
+proof fn holds_its_bound(block: Block, side: Side, slot: Slot) {
+  claim block.holds(slot, block.cell_bound(side, slot))
+
+  if block.cells[slot] != blank { stamps.ends_pack_alike(block.cells[slot], block.reference) }
+}
+
+// A later block that allows for a cell's exact tick allows for its rounded bound too.
+proof fn rounding_adds_nothing(block: Block, side: Side, slot: Slot, exact: Tick?, upper: Block) {
+  require block.holds(slot, exact), block.reference <= upper.reference
+  claim side.covers(upper.cell_bound(side, slot), block.cell_bound(side, slot))
+    == side.covers(upper.cell_bound(side, slot), exact)
+
+  if exact is some(tick) and upper.cells[slot] != blank {
+    spec theirs = upper.cells[slot]
+    spec ours = stamps.repack(block.cells[slot], block.reference, upper.reference)
+    stamps.repacking_never_drifts(tick, block.reference, upper.reference)
+    if ours < theirs { stamps.larger_is_older(ours, theirs, upper.reference) }
+    if theirs < ours { stamps.larger_is_older(theirs, ours, upper.reference) }
+  }
+}
+
+proof fn report_adds_no_more(
+  side: Side,
+  was: Block,
+  block: Block,
+  slots: Slots,
+  tick: Tick,
+  upper: Block,
+) {
+  require block.follows(side, was, slots, tick)
+  claim upper.includes(side, block) == (upper.includes(side, was) and upper.has(side, slots, tick))
+
+  prove every slot in 0..cell_count {
+    if upper.reference >= block.reference {
+      bound = upper.cell_bound(side, slot)
+      side.covers(bound, block.cell_bound(side, slot))
+        == (side.covers(bound, was.cell_bound(side, slot))
+          and (not slots.has(slot) or side.covers(bound, tick)))
+    }
+  } by {
+    spec ours = was.cell_bound(side, slot)
+    holds_its_bound(was, side, slot)
+    spec exact = if slots.has(slot) { side.furthest(ours, tick) } else { ours }
+    rounding_adds_nothing(block, side, slot, exact, upper)
+  }
+}
+
+proof fn merge_adds_no_more(side: Side, a: Block, b: Block, merged: Block, upper: Block) {
+  require merged.is_merge_of(side, a, b)
+  claim upper.includes(side, merged) == (upper.includes(side, a) and upper.includes(side, b))
+
+  prove every slot in 0..cell_count {
+    if upper.reference >= merged.reference {
+      bound = upper.cell_bound(side, slot)
+      side.covers(bound, merged.cell_bound(side, slot))
+        == (side.covers(bound, a.cell_bound(side, slot))
+          and side.covers(bound, b.cell_bound(side, slot)))
+    }
+  } by {
+    holds_its_bound(a, side, slot)
+    holds_its_bound(b, side, slot)
+    spec exact = side.furthest(a.cell_bound(side, slot), b.cell_bound(side, slot))
+    rounding_adds_nothing(merged, side, slot, exact, upper)
+  }
+}
+
+pub proof fn includes_itself(side: Side, block: Block) { claim block.includes(side, block) }
+
+pub proof fn including_carries_over(side: Side, a: Block, b: Block, c: Block) {
+  require a.includes(side, b), b.includes(side, c)
+  claim a.includes(side, c)
+}
+
+pub proof fn equal_if_each_includes(side: Side, a: Block, b: Block) {
+  require a.includes(side, b), b.includes(side, a)
+  claim a == b
+
+  prove every slot in 0..cell_count { a.cells[slot] == b.cells[slot] } by {
+    holds_its_bound(a, side, slot)
+    holds_its_bound(b, side, slot)
+  }
+}

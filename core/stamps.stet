@@ -89,3 +89,17 @@ pub proof fn repacking_never_drifts(tick: Tick, from: Tick, to: Tick) {
 
   whole_span_moves(pack(tick, from), tick, from, to)
 }
+
+// Both ends of a stamp's span have that stamp.
+pub proof fn ends_pack_alike(stamp: Stamp, reference: Tick) {
+  require is_valid(stamp, reference)
+
+  spec first = first_tick(stamp, reference)
+  spec last = last_tick(stamp, reference)
+  claim first <= last <= reference
+  claim pack(first, reference) == stamp and pack(last, reference) == stamp
+
+  if stamp > 0 { larger_is_older(0, stamp, reference) }
+  only_one_span_has(first, stamp, pack(first, reference), reference)
+  only_one_span_has(last, stamp, pack(last, reference), reference)
+}
