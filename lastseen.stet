@@ -99,6 +99,20 @@ pub fn LastSeen.merge(edit self, other: LastSeen) fails Mismatch {
 // Does what merging a copy of the other table at this one's size would, without making the copy. It
 // only fails if the seeds differ.
 pub fn LastSeen.merge_any_size(edit self, other: LastSeen) fails Mismatch {
+  claim succeeds == (old @seed() == other.seed())
+  claim if succeeds {
+    @keeps(old self) and @allows_all_of(other)
+  } else {
+    identical(self, old self)
+  } by {
+    if succeeds {
+      table.including_is_safe(@table, old @table)
+      table.including_is_safe(@table, other.table)
+    }
+  }
+
+  claim if succeeds { @start() == max(old @start(), other.start()) }
+  claim if succeeds { @newest() == later(old @newest(), other.newest()) }
   claim never allocates
 
   @table.merge_any_size(other.table)
@@ -108,6 +122,16 @@ pub fn LastSeen.merge_any_size(edit self, other: LastSeen) fails Mismatch {
 // Returns a copy at another size, with the same seed, start and newest time. At a whole multiple of
 // this table's size, every key has the times that it had. At any other, they may be looser.
 pub fn LastSeen.resized(self, size_in_bytes: ByteCount) -> LastSeen {
+  claim result.size_in_bytes() == size_in_bytes / 64 * 64 and result.seed() == @seed()
+  claim result.start() == @start() and result.newest() == @newest()
+  claim result.allows_all_of(self) by { table.including_is_safe(result.table, @table) }
+  claim if result.size_in_bytes() % @size_in_bytes() == 0 {
+    every key: [u8] { result.latest(key) == @latest(key) }
+      and (result.size_in_bytes() > @size_in_bytes() or result == self)
+  } by {
+    table.multiple_is_alike(result.table, @table)
+  }
+
   LastSeen { table: @table.resized(size_in_bytes), start: @start }
 }
 
@@ -224,6 +248,19 @@ pub fn FirstSeen.merge(edit self, other: FirstSeen) fails Mismatch {
 // Does what merging a copy of the other table at this one's size would, without making the copy. It
 // only fails if the seeds differ.
 pub fn FirstSeen.merge_any_size(edit self, other: FirstSeen) fails Mismatch {
+  claim succeeds == (old @seed() == other.seed())
+  claim if succeeds {
+    @keeps(old self) and @allows_all_of(other)
+  } else {
+    identical(self, old self)
+  } by {
+    if succeeds {
+      table.including_is_safe(@table, old @table)
+      table.including_is_safe(@table, other.table)
+    }
+  }
+
+  claim if succeeds { @newest() == later(old @newest(), other.newest()) }
   claim never allocates
 
   @table.merge_any_size(other.table)
@@ -232,6 +269,16 @@ pub fn FirstSeen.merge_any_size(edit self, other: FirstSeen) fails Mismatch {
 // Returns a copy at another size, with the same seed and newest time. At a whole multiple of this
 // table's size, every key has the times that it had. At any other, they may be looser.
 pub fn FirstSeen.resized(self, size_in_bytes: ByteCount) -> FirstSeen {
+  claim result.size_in_bytes() == size_in_bytes / 64 * 64 and result.seed() == @seed()
+  claim result.newest() == @newest()
+  claim result.allows_all_of(self) by { table.including_is_safe(result.table, @table) }
+  claim if result.size_in_bytes() % @size_in_bytes() == 0 {
+    every key: [u8] { result.earliest(key) == @earliest(key) }
+      and (result.size_in_bytes() > @size_in_bytes() or result == self)
+  } by {
+    table.multiple_is_alike(result.table, @table)
+  }
+
   FirstSeen { table: @table.resized(size_in_bytes) }
 }
 
@@ -274,13 +321,16 @@ pub spec fn LastSeen.allows(self, key: [u8], at: Moment) -> Bool {
   @latest(key) is some(latest) and at <= latest
 }
 
-// Whether a table has another's size and seed, and allows every sighting that it does.
+// Whether a table allows every sighting that another does.
+pub spec fn LastSeen.allows_all_of(self, other: LastSeen) -> Bool {
+  every key: [u8], at: Moment {
+    if other.allows(key, at) { @allows(key, at) }
+  }
+}
+
+// Whether it has the other's size and seed too.
 pub spec fn LastSeen.keeps(self, other: LastSeen) -> Bool {
-  @size_in_bytes() == other.size_in_bytes()
-    and @seed() == other.seed()
-    and every key: [u8], at: Moment {
-      if other.allows(key, at) { @allows(key, at) }
-    }
+  @size_in_bytes() == other.size_in_bytes() and @seed() == other.seed() and @allows_all_of(other)
 }
 
 // Whether a table has had these reports and no others, and has rounded each of them only once.
@@ -328,13 +378,16 @@ pub spec fn FirstSeen.allows(self, key: [u8], at: Moment) -> Bool {
   @earliest(key) is some(earliest) and earliest <= at
 }
 
-// Whether a table has another's size and seed, and allows every sighting that it does.
+// Whether a table allows every sighting that another does.
+pub spec fn FirstSeen.allows_all_of(self, other: FirstSeen) -> Bool {
+  every key: [u8], at: Moment {
+    if other.allows(key, at) { @allows(key, at) }
+  }
+}
+
+// Whether it has the other's size and seed too.
 pub spec fn FirstSeen.keeps(self, other: FirstSeen) -> Bool {
-  @size_in_bytes() == other.size_in_bytes()
-    and @seed() == other.seed()
-    and every key: [u8], at: Moment {
-      if other.allows(key, at) { @allows(key, at) }
-    }
+  @size_in_bytes() == other.size_in_bytes() and @seed() == other.seed() and @allows_all_of(other)
 }
 
 // Whether a table has had these reports and no others, and has rounded each of them only once.
@@ -370,6 +423,11 @@ pub spec fn is_newest_time(time: Moment?, reports: [Report]) -> Bool {
   every report in reports { report.at <= newest }
     and any report in reports { newest - report.at < 5m }
     and ((newest.micros() + 1) % 300_000_000 == 0 or newest.micros() == 1 << 59)
+}
+
+// Returns the later of two times, if there is one.
+pub spec fn later(a: Moment?, b: Moment?) -> Moment? {
+  if a is some(ours) and b is some(theirs) { max(ours, theirs) } else { a else b }
 }
 
 // The most that rounding moves a time of this age, however many reports and merges it has been

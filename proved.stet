@@ -5,7 +5,13 @@ import ./core/model { same_reports }
 import ./lastseen { ByteCount, FirstSeen, LastSeen, Report, earliest_moment }
 
 // Everything that can change a table.
-pub type Step<T> = report(Report) | report_all([Report]) | merge(T) | save_and_load
+pub type Step<T> =
+  | report(Report)
+  | report_all([Report])
+  | merge(T)
+  | merge_any_size(T)
+  | resize(ByteCount)
+  | save_and_load
 
 // Whatever the table held before and whatever happens to it afterward, the key's last time is never
 // earlier than a report, and the key is never called idle since that report or any earlier moment.
@@ -23,6 +29,8 @@ pub fn last_is_never_early(edit seen: LastSeen, key: [u8], at: Moment, steps: [S
       :report(other) => seen.report(other.key, other.at)
       :report_all(others) => seen.report_all(others)
       :merge(other) => seen.merge(other) catch _ {}
+      :merge_any_size(other) => seen.merge_any_size(other) catch _ {}
+      :resize(size) => seen = seen.resized(size)
       :save_and_load => seen = LastSeen.from_bytes(seen.to_bytes())
     }
   }
@@ -38,7 +46,7 @@ pub fn never_idle_before_start(edit seen: LastSeen, steps: [Step<LastSeen>]) {
   }
 
   for i, step in steps {
-    invariant seen.size_in_bytes() == (old seen).size_in_bytes()
+    invariant seen.size_in_bytes() == size_after((old seen).size_in_bytes(), steps[..i])
       and seen.seed() == (old seen).seed()
 
     // The start never moves back, and is no earlier than any that has been merged in.
@@ -49,6 +57,8 @@ pub fn never_idle_before_start(edit seen: LastSeen, steps: [Step<LastSeen>]) {
       :report(other) => seen.report(other.key, other.at)
       :report_all(others) => seen.report_all(others)
       :merge(other) => seen.merge(other) catch _ {}
+      :merge_any_size(other) => seen.merge_any_size(other) catch _ {}
+      :resize(size) => seen = seen.resized(size)
       :save_and_load => seen = LastSeen.from_bytes(seen.to_bytes())
     }
   }
@@ -56,13 +66,20 @@ pub fn never_idle_before_start(edit seen: LastSeen, steps: [Step<LastSeen>]) {
 
 // Whether each table that these steps can merge into `seen` starts at or before a moment.
 spec fn merges_start_by(seen: LastSeen, steps: [Step<LastSeen>], moment: Moment) -> Bool {
-  every step in steps {
-    if step is :merge(other)
-        and other.size_in_bytes() == seen.size_in_bytes()
-        and other.seed() == seen.seed() {
-      other.start() <= moment
+  every i, step in steps {
+    match step {
+      :merge(other) => other.start() <= moment
+        or other.seed() != seen.seed()
+        or other.size_in_bytes() != size_after(seen.size_in_bytes(), steps[..i])
+      :merge_any_size(other) => other.start() <= moment or other.seed() != seen.seed()
+      else => true
     }
   }
+}
+
+spec fn size_after(size: Int, steps: [Step<LastSeen>]) -> Int {
+  last = steps.last() else return size
+  if last is :resize(bytes) { bytes / 64 * 64 } else { size_after(size, steps[..steps.size - 1]) }
 }
 
 // A key's first time is never later than a report, whatever happens afterward.
@@ -77,6 +94,8 @@ pub fn first_is_never_late(edit seen: FirstSeen, key: [u8], at: Moment, steps: [
       :report(other) => seen.report(other.key, other.at)
       :report_all(others) => seen.report_all(others)
       :merge(other) => seen.merge(other) catch _ {}
+      :merge_any_size(other) => seen.merge_any_size(other) catch _ {}
+      :resize(size) => seen = seen.resized(size)
       :save_and_load => seen = FirstSeen.from_bytes(seen.to_bytes())
     }
   }

@@ -1,12 +1,13 @@
 // The table behind both LastSeen and FirstSeen. It hashes each key to a few cells of one block.
 
-part table_proofs
+part table_proofs, size_proofs
 
 import bytes { Bytes }
 import splitmix
 import xxh
 import ./block { Block, Side, Slot, Slots, cells_per_key, lane_size, place_count }
 import ./model { Layout }
+import ./overlap { overlapping, overlaps }
 import ./ticks { Tick }
 
 const block_bytes = 64
@@ -45,6 +46,9 @@ pub fn Table.new(side: Side, size: ByteCount, seed: u64) -> Table {
   claim result.size_in_bytes() == size / block_bytes * block_bytes
   claim every key: [u8] { result.bound(key) is none }
   claim result.holds([])
+  claim every upper: Table {
+    upper.includes(result) == (upper.side == side and upper.seed == seed)
+  }
 
   Table { side, seed, blocks: List.filled(size / block_bytes, Block.new()) }
 }
@@ -119,34 +123,61 @@ pub fn Table.merge(edit self, other: Table) fails Mismatch {
 
 pub fn Table.merge_any_size(edit self, other: Table) fails Mismatch {
   proved require @side == other.side
+  claim succeeds == (old @seed == other.seed)
+  claim if succeeds { @is_merge_of(old self, other) } else { identical(self, old self) }
+  claim if succeeds {
+    @newest() == Side.last.furthest(old @newest(), other.newest())
+  }
 
   if @seed != other.seed { fail :different_seeds }
   @absorb(other)
 }
 
 pub fn Table.resized(self, size: ByteCount) -> Table {
+  claim result.size_in_bytes() == size / block_bytes * block_bytes
+  claim result.is_copy_of(self) and result.newest() == @newest()
+
   var resized = Table.new(@side, size, @seed)
   resized.absorb(self)
   resized
 }
 
-// A key's block is chosen by its hash as a fraction of the table, and its slots don't depend on the
-// size. So each block only has to take in the other table's blocks that overlap its fraction.
+// A key's slots don't depend on the table's size. So each block only has to take in the other
+// table's blocks that it can share keys with.
 fn Table.absorb(edit self, other: Table) {
+  proved require @side == other.side and @seed == other.seed
+  claim @is_merge_of(old self, other) by { absorbing_merges(self, old self, other) }
+  claim @newest() == Side.last.furthest(old @newest(), other.newest()) by {
+    absorbing_keeps_newest(self, old self, other)
+  }
+
   for index in 0..@blocks.size {
-    (from, to) = overlapping(index, @blocks.size, other.blocks.size)
-    for source in from..to { @blocks[index].merge(@side, other.blocks[source]) }
+    invariant every i in 0..index {
+      has_absorbed(@blocks[i], (old @blocks)[i], i, @blocks.size, other)
+    }
+
+    invariant every i in index..@blocks.size { @blocks[i] == (old @blocks)[i] }
+
+    absorb_into(edit @blocks[index], index, @blocks.size, other)
   }
 }
 
-// Returns the range of another table's blocks that overlap one block of this one.
-fn overlapping(index: Size, count: Size, other_count: Size) -> (Size, Size) {
+fn absorb_into(edit target: Block, index: Size, count: Size, other: Table) {
   proved require index < count
-  claim result.1 <= other_count
+  claim has_absorbed(target, old target, index, count, other)
 
-  from = other_count.mul_div(index, count, :floor) else never
-  to = other_count.mul_div(index + 1, count, :ceiling) else never
-  (from, to)
+  (from, to) = overlapping(index, count, other.blocks.size)
+  for source in from..to {
+    invariant target.reference == old target.reference
+      or any each in other.blocks { each.reference == target.reference }
+    invariant every upper: Block {
+      upper.includes(other.side, target)
+        == (upper.includes(other.side, old target)
+          and every j in from..source { upper.includes(other.side, other.blocks[j]) })
+    }
+
+    target.merge(other.side, other.blocks[source])
+  }
 }
 
 // Returns the furthest tick toward the table's side at which the key could have been reported.
@@ -162,6 +193,11 @@ pub fn Table.newest(self) -> Tick? {
     if @holds(reports) { model.is_newest(result, reports) }
   } by {
     references_cover_reports(self, reports)
+  }
+
+  claim every block in @blocks { block.reference <= (result else 0) }
+  claim if result is some(tick) {
+    tick > 0 and any block in @blocks { block.reference == tick }
   }
 
   var newest: Tick = 0
@@ -218,6 +254,43 @@ pub spec fn Table.covers(self, other: Table) -> Bool {
     and @seed == other.seed
     and @blocks.size == other.blocks.size
     and every key: [u8] { @side.covers(@bound(key), other.bound(key)) }
+}
+
+// Whether merging another table into this one would add nothing. Their sizes may differ.
+pub spec fn Table.includes(self, other: Table) -> Bool {
+  opaque
+
+  claim if result { @side == other.side and @seed == other.seed }
+
+  @side == other.side and @seed == other.seed and every i in 0..@blocks.size {
+    every j in 0..other.blocks.size {
+      if overlaps(i, @blocks.size, j, other.blocks.size) {
+        @blocks[i].includes(@side, other.blocks[j])
+      }
+    }
+  }
+}
+
+// Whether another table's size is a whole multiple of this one's.
+pub spec fn Table.divides(self, other: Table) -> Bool {
+  overlap.divides(@blocks.size, other.blocks.size)
+}
+
+// Whether a table has the first one's size, and includes both. It has nothing more, as far as a
+// table whose size divides its own can tell. If the second one's size does, no table can tell.
+pub spec fn Table.is_merge_of(self, a: Table, b: Table) -> Bool {
+  @blocks.size == a.blocks.size and @includes(a) and @includes(b) and every upper: Table {
+    if upper.divides(self) or b.divides(self) {
+      upper.includes(self) == (upper.includes(a) and upper.includes(b))
+    }
+  }
+}
+
+// Whether a table includes another, and in the same sense, has nothing more.
+pub spec fn Table.is_copy_of(self, other: Table) -> Bool {
+  @includes(other) and every upper: Table {
+    if upper.divides(self) or other.divides(self) { upper.includes(self) == upper.includes(other) }
+  }
 }
 
 pub spec fn Table.layout(self) -> Layout { Layout { seed: @seed, block_count: @blocks.size } }

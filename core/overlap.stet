@@ -1,0 +1,111 @@
+// How the blocks of tables of different sizes line up.
+//
+// A key's block is chosen by its hash as a fraction of the table. So block i of n has the keys from
+// i / n up to (i + 1) / n, and two blocks can only share keys if those ranges overlap.
+
+// Returns the range of another table's blocks that overlap one block of this one.
+pub fn overlapping(index: Size, count: Size, other_count: Size) -> (Size, Size) {
+  proved require index < count
+  claim result.1 <= other_count
+  claim every other in 0..other_count {
+    overlaps(index, count, other, other_count) == (result.0 <= other < result.1)
+  }
+
+  from = other_count.mul_div(index, count, :floor) else never
+  to = other_count.mul_div(index + 1, count, :ceiling) else never
+  (from, to)
+}
+
+// Whether block i of n overlaps block j of m.
+pub spec fn overlaps(i: Int, n: Int, j: Int, m: Int) -> Bool {
+  opaque
+  i * m < (j + 1) * n and j * n < (i + 1) * m
+}
+
+pub spec fn divides(part: Int, whole: Int) -> Bool {
+  opaque
+  part > 0 and whole % part == 0
+}
+
+pub proof fn at_one_size(n: Int) {
+  require n > 0
+  claim divides(n, n)
+  claim every i in 0..n {
+    every j in 0..n { overlaps(i, n, j, n) == (i == j) }
+  }
+}
+
+// Returns the block of m that has a fraction.
+pub spec fn block_at(numerator: Int, denominator: Int, m: Int) -> Int {
+  opaque
+
+  require 0 <= numerator < denominator, m > 0
+  claim 0 <= result < m
+  claim result * denominator <= numerator * m < (result + 1) * denominator
+
+  numerator * m / denominator
+}
+
+// The blocks that have one fraction overlap.
+pub proof fn sharing_a_fraction(numerator: Int, denominator: Int, i: Int, n: Int, j: Int, m: Int) {
+  require denominator > 0, n > 0, m > 0
+  require i * denominator <= numerator * n < (i + 1) * denominator
+  require j * denominator <= numerator * m < (j + 1) * denominator
+  claim overlaps(i, n, j, m)
+
+  mul_monotonic(i * denominator, numerator * n, m)
+  mul_monotonic(numerator * m + 1, (j + 1) * denominator, n)
+  mul_monotonic(j * denominator, numerator * m, n)
+  mul_monotonic(numerator * n + 1, (i + 1) * denominator, m)
+  if i * m >= (j + 1) * n { mul_monotonic((j + 1) * n, i * m, denominator) }
+  if j * n >= (i + 1) * m { mul_monotonic((i + 1) * m, j * n, denominator) }
+}
+
+// Where two blocks overlap, a table of any size has a block that overlaps both.
+pub proof fn one_between(i: Int, n: Int, j: Int, m: Int, count: Int) {
+  require 0 <= i < n, 0 <= j < m, count > 0, overlaps(i, n, j, m)
+  claim any k in 0..count { overlaps(i, n, k, count) and overlaps(k, count, j, m) }
+
+  if i * m >= j * n {
+    spec k = block_at(i, n, count)
+    sharing_a_fraction(i, n, i, n, k, count)
+    sharing_a_fraction(i, n, k, count, j, m)
+  } else {
+    spec k = block_at(j, m, count)
+    sharing_a_fraction(j, m, i, n, k, count)
+    sharing_a_fraction(j, m, k, count, j, m)
+  }
+}
+
+// If one of the other two counts divides the middle one, block k lies inside that table's block.
+pub proof fn through_a_multiple(i: Int, n: Int, k: Int, count: Int, j: Int, m: Int) {
+  require n > 0, count > 0, m > 0, divides(n, count) or divides(m, count)
+  require overlaps(i, n, k, count), overlaps(k, count, j, m)
+  claim overlaps(i, n, j, m)
+
+  if divides(n, count) {
+    lying_inside(i, n, k, count, j, m)
+  } else {
+    lying_inside(j, m, k, count, i, n)
+  }
+}
+
+proof fn lying_inside(i: Int, n: Int, k: Int, count: Int, j: Int, m: Int) {
+  require count > 0, m > 0, divides(n, count)
+  require overlaps(i, n, k, count), overlaps(k, count, j, m)
+  claim overlaps(i, n, j, m)
+
+  spec times = count / n
+  prove count == times * n and times > 0
+  if k < i * times { mul_monotonic(k + 1, i * times, n) }
+  if k >= (i + 1) * times { mul_monotonic((i + 1) * times, k, n) }
+  mul_monotonic(i * times, k, m)
+  mul_monotonic(k + 1, (i + 1) * times, m)
+  if i * m >= (j + 1) * n { mul_monotonic((j + 1) * n, i * m, times) }
+  if j * n >= (i + 1) * m { mul_monotonic((i + 1) * m, j * n, times) }
+}
+
+pub proof fn in_bytes(n: Int, m: Int) {
+  require n > 0, m > 0
+  claim divides(n, m) == ((m * 64) % (n * 64) == 0)
+}
