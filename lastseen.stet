@@ -31,7 +31,7 @@ pub type LoadError = saved.LoadError
 pub const earliest_moment: Moment = ticks.earliest_moment
 
 // Bounds when each key was last seen.
-pub type LastSeen { table: Table, start: Moment } where table.side == :last
+pub type LastSeen { internal table: Table, start: Moment } where table.side == :last
 
 pub LastSeen is Equal
 
@@ -190,7 +190,7 @@ pub fn LastSeen.from_bytes(data: [u8]) -> LastSeen fails LoadError {
 }
 
 // Bounds when each key was first seen.
-pub type FirstSeen { table: Table } where table.side == :first
+pub type FirstSeen { internal table: Table } where table.side == :first
 
 pub FirstSeen is Equal
 

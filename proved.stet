@@ -1,7 +1,11 @@
 // The package's promises over a whole life of a table, in terms of what a user calls. This file is
 // only here for its proofs, and users can't import it.
 
+part proved_sizes
+
 import ./core/model { same_reports }
+import ./core/overlap
+import ./core/table
 import ./lastseen { ByteCount, FirstSeen, LastSeen, Report, earliest_moment }
 
 // Everything that can change a table.

@@ -44,11 +44,6 @@ pub fn Block.report(edit self, side: Side, slots: Slots, tick: Tick) {
   claim every slot in slots { side.covers(@cell_bound(side, slot), tick) }
   claim @covers(side, old self)
   claim @follows(side, old self, slots, tick)
-  claim every upper: Block {
-    upper.includes(side, self) == (upper.includes(side, old self) and upper.has(side, slots, tick))
-  } by {
-    report_adds_no_more(side, old self, self, slots, tick, upper)
-  }
 
   if tick > @reference { @advance(tick) }
   spec advanced = self

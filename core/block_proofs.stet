@@ -65,7 +65,7 @@ proof fn rounding_adds_nothing(block: Block, side: Side, slot: Slot, exact: Tick
   }
 }
 
-proof fn report_adds_no_more(
+pub proof fn report_adds_no_more(
   side: Side,
   was: Block,
   block: Block,
@@ -91,7 +91,7 @@ proof fn report_adds_no_more(
   }
 }
 
-proof fn merge_adds_no_more(side: Side, a: Block, b: Block, merged: Block, upper: Block) {
+pub proof fn merge_adds_no_more(side: Side, a: Block, b: Block, merged: Block, upper: Block) {
   require merged.is_merge_of(side, a, b)
   claim upper.includes(side, merged) == (upper.includes(side, a) and upper.includes(side, b))
 

@@ -24,12 +24,14 @@ pub spec fn overlaps(i: Int, n: Int, j: Int, m: Int) -> Bool {
 
 pub spec fn divides(part: Int, whole: Int) -> Bool {
   opaque
+
+  claim if part == whole > 0 { result }
+
   part > 0 and whole % part == 0
 }
 
 pub proof fn at_one_size(n: Int) {
   require n > 0
-  claim divides(n, n)
   claim every i in 0..n {
     every j in 0..n { overlaps(i, n, j, n) == (i == j) }
   }
@@ -108,4 +110,14 @@ proof fn lying_inside(i: Int, n: Int, k: Int, count: Int, j: Int, m: Int) {
 pub proof fn in_bytes(n: Int, m: Int) {
   require n > 0, m > 0
   claim divides(n, m) == ((m * 64) % (n * 64) == 0)
+}
+
+pub proof fn inside_just_one(i: Int, n: Int, k: Int, count: Int) {
+  require 0 <= i < n, count > 0, divides(n, count), overlaps(i, n, k, count)
+  claim every other in 0..n {
+    if overlaps(other, n, k, count) { other == i }
+  } by {
+    lying_inside(other, n, k, count, i, n)
+    at_one_size(n)
+  }
 }

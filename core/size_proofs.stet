@@ -23,6 +23,15 @@ pub proof fn equal_if_each_includes(a: Table, b: Table) {
   }
 }
 
+pub proof fn equal_if_alike(a: Table, b: Table) {
+  require a.size_in_bytes() == b.size_in_bytes(), a.is_alike(b)
+  claim a == b
+
+  includes_itself(a)
+  includes_itself(b)
+  equal_if_each_includes(a, b)
+}
+
 pub proof fn including_carries_over(a: Table, b: Table, c: Table) {
   require a.includes(b), b.includes(c)
   claim a.includes(c)
@@ -189,4 +198,67 @@ pub proof fn multiple_is_alike(grown: Table, table: Table) {
   including_is_safe(table, grown)
   including_is_safe(grown, table)
   if grown.size_in_bytes() == table.size_in_bytes() { equal_if_each_includes(grown, table) }
+}
+
+// The ordinary merge is the case in which each block overlaps just one.
+proof fn merging_absorbs(table: Table, was: Table, other: Table) {
+  require table.side == was.side == other.side, table.layout() == was.layout() == other.layout()
+  require every i, each in table.blocks {
+    each.is_merge_of(was.side, was.blocks[i], other.blocks[i])
+  }
+
+  claim table.is_merge_of(was, other)
+
+  spec count = table.blocks.size
+  overlap.at_one_size(count)
+  prove every i in 0..count {
+    has_absorbed(table.blocks[i], was.blocks[i], i, count, other)
+  } by {
+    prove overlaps(i, count, i, count)
+    prove every upper: Block {
+      upper.includes(was.side, table.blocks[i])
+        == (upper.includes(was.side, was.blocks[i]) and upper.includes(was.side, other.blocks[i]))
+    } by {
+      block.merge_adds_no_more(was.side, was.blocks[i], other.blocks[i], table.blocks[i], upper)
+    }
+  }
+
+  absorbing_merges(table, was, other)
+}
+
+proof fn reporting_adds(table: Table, was: Table, hash: u64, tick: Tick) {
+  require table.follows(was, hash, tick)
+  claim table.includes(was)
+  claim every upper: Table {
+    if upper.divides(table) {
+      upper.includes(table) == (upper.includes(was) and upper.has_hash(hash, tick))
+    }
+  } by {
+    reporting_adds_no_more(table, was, hash, tick, upper)
+  }
+
+  includes_itself(table)
+  overlap.at_one_size(table.blocks.size)
+  reporting_adds_no_more(table, was, hash, tick, table)
+}
+
+proof fn reporting_adds_no_more(table: Table, was: Table, hash: u64, tick: Tick, upper: Table) {
+  require table.follows(was, hash, tick), upper.divides(table)
+  claim upper.includes(table) == (upper.includes(was) and upper.has_hash(hash, tick))
+
+  // Just one of upper's blocks overlaps the one that changed, and it's the key's own.
+  spec n = upper.blocks.size
+  spec count = table.blocks.size
+  spec ours = index_of(hash, count)
+  spec theirs = index_of(hash, n)
+  blocks_of_a_key(hash, n, count)
+  overlap.inside_just_one(theirs, n, ours, count)
+  block.report_adds_no_more(
+    table.side,
+    was.blocks[ours],
+    table.blocks[ours],
+    slots_of(hash),
+    tick,
+    upper.blocks[theirs],
+  )
 }

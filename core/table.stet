@@ -64,6 +64,8 @@ pub fn Table.report(edit self, key: [u8], at: Moment) {
     one_more(old self, self, earlier, Report { key, at })
   }
 
+  claim @adds(old self, [Report { key, at }])
+
   @report_hash(hash_of(key, @seed), at)
 }
 
@@ -77,8 +79,12 @@ pub fn Table.report_all(edit self, reports: [Report]) {
     if (old self).holds(earlier) { @holds(earlier + reports) }
   }
 
+  claim @adds(old self, reports)
+
+  proof includes_itself(self)
   hashes = reports.map(report => hash_of(report.key, @seed))
   for i, report in reports {
+    invariant @adds(old self, reports[..i])
     invariant every earlier: [Report] {
       if (old self).holds(earlier) { @holds(earlier + reports[..i]) }
     }
@@ -86,6 +92,7 @@ pub fn Table.report_all(edit self, reports: [Report]) {
     spec was = self
     if hashes.get(i + lookahead) is some(hash) { @blocks.prefetch(index_of(hash, @blocks.size)) }
     @report_hash(hashes[i], report.at)
+    proof including_carries_over(self, was, old self)
     prove every earlier: [Report] {
       if (old self).holds(earlier) { @holds(earlier + reports[..i + 1]) }
     } by {
@@ -98,6 +105,14 @@ fn Table.report_hash(edit self, hash: u64, at: Moment) {
   claim @side.covers(@bound_of_hash(hash), ticks.containing(at))
   claim @covers(old self)
   claim @follows(old self, hash, ticks.containing(at))
+  claim @includes(old self) and every upper: Table {
+    if upper.divides(self) {
+      upper.includes(self)
+        == (upper.includes(old self) and upper.has_hash(hash, ticks.containing(at)))
+    }
+  } by {
+    reporting_adds(self, old self, hash, ticks.containing(at))
+  }
 
   @blocks[index_of(hash, @blocks.size)].report(@side, slots_of(hash), ticks.containing(at))
 }
@@ -111,6 +126,8 @@ pub fn Table.merge(edit self, other: Table) fails Mismatch {
   } by {
     both_merged(old self, other, self, ours, theirs)
   }
+
+  claim if succeeds { @is_merge_of(old self, other) } by { merging_absorbs(self, old self, other) }
 
   if @blocks.size != other.blocks.size { fail :different_sizes }
   if @seed != other.seed { fail :different_seeds }
@@ -271,6 +288,16 @@ pub spec fn Table.includes(self, other: Table) -> Bool {
   }
 }
 
+// Whether making a report to this table would add nothing.
+pub spec fn Table.has(self, report: Report) -> Bool {
+  @has_hash(hash_of(report.key, @seed), ticks.containing(report.at))
+}
+
+spec fn Table.has_hash(self, hash: u64, tick: Tick) -> Bool {
+  opaque
+  @blocks[index_of(hash, @blocks.size)].has(@side, slots_of(hash), tick)
+}
+
 // Whether another table's size is a whole multiple of this one's.
 pub spec fn Table.divides(self, other: Table) -> Bool {
   overlap.divides(@blocks.size, other.blocks.size)
@@ -290,6 +317,23 @@ pub spec fn Table.is_merge_of(self, a: Table, b: Table) -> Bool {
 pub spec fn Table.is_copy_of(self, other: Table) -> Bool {
   @includes(other) and every upper: Table {
     if upper.divides(self) or other.divides(self) { upper.includes(self) == upper.includes(other) }
+  }
+}
+
+// Whether a table is an earlier one with some reports added, and in the same sense, nothing more.
+pub spec fn Table.adds(self, was: Table, reports: [Report]) -> Bool {
+  @blocks.size == was.blocks.size and @includes(was) and every upper: Table {
+    if upper.divides(self) {
+      upper.includes(self)
+        == (upper.includes(was) and every report in reports { upper.has(report) })
+    }
+  }
+}
+
+// Whether the same tables of this one's size include it and another.
+pub spec fn Table.is_alike(self, other: Table) -> Bool {
+  every upper: Table {
+    if upper.blocks.size == @blocks.size { upper.includes(self) == upper.includes(other) }
   }
 }
 
