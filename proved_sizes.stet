@@ -216,3 +216,141 @@ spec fn first_has(seen: FirstSeen, step: Step<FirstSeen>) -> Bool {
     else => true
   }
 }
+
+// One table goes through any steps, at sizes that are all multiples of `size`. Another has that
+// size all along, and so have the tables that it merges. Shrinking the first gives the second.
+pub fn last_shrinks_back(
+  size: ByteCount,
+  first_size: ByteCount,
+  start: Moment,
+  seed: u64,
+  steps: [Step<LastSeen>],
+) -> Bool {
+  proved require overlap.divides(size / 64, first_size / 64)
+  proved require every step in steps {
+    if step is :resize(next) { overlap.divides(size / 64, next / 64) }
+  }
+
+  claim succeeds and result
+
+  var seen = LastSeen.new(first_size, start, seed), small = LastSeen.new(size, start, seed)
+  for step in steps {
+    invariant small.size_in_bytes() == size / 64 * 64 and small.table.divides(seen.table)
+    invariant small.seed() == seed and seen.seed() == seed and small.start() == seen.start()
+    invariant small.table.is_alike(seen.table)
+
+    match step {
+      :report(other) => {
+        seen.report(other.key, other.at)
+        small.report(other.key, other.at)
+      }
+      :report_all(others) => {
+        seen.report_all(others)
+        small.report_all(others)
+      }
+      :merge(other) => {
+        seen.merge(other) catch _ { continue }
+        small.merge(other.resized(size))
+      }
+      :merge_any_size(other) => {
+        seen.merge_any_size(other) catch _ { continue }
+        small.merge(other.resized(size))
+      }
+      :resize(next) => seen = seen.resized(next)
+      :save_and_load => seen = LastSeen.from_bytes(seen.to_bytes())
+    }
+  }
+
+  shrunk = seen.resized(size)
+  proof table.equal_if_alike(shrunk.table, small.table)
+  shrunk == small
+}
+
+// The same is true of first times.
+pub fn first_shrinks_back(
+  size: ByteCount,
+  first_size: ByteCount,
+  seed: u64,
+  steps: [Step<FirstSeen>],
+) -> Bool {
+  proved require overlap.divides(size / 64, first_size / 64)
+  proved require every step in steps {
+    if step is :resize(next) { overlap.divides(size / 64, next / 64) }
+  }
+
+  claim succeeds and result
+
+  var seen = FirstSeen.new(first_size, seed), small = FirstSeen.new(size, seed)
+  for step in steps {
+    invariant small.size_in_bytes() == size / 64 * 64 and small.table.divides(seen.table)
+    invariant small.seed() == seed and seen.seed() == seed
+    invariant small.table.is_alike(seen.table)
+
+    match step {
+      :report(other) => {
+        seen.report(other.key, other.at)
+        small.report(other.key, other.at)
+      }
+      :report_all(others) => {
+        seen.report_all(others)
+        small.report_all(others)
+      }
+      :merge(other) => {
+        seen.merge(other) catch _ { continue }
+        small.merge(other.resized(size))
+      }
+      :merge_any_size(other) => {
+        seen.merge_any_size(other) catch _ { continue }
+        small.merge(other.resized(size))
+      }
+      :resize(next) => seen = seen.resized(next)
+      :save_and_load => seen = FirstSeen.from_bytes(seen.to_bytes())
+    }
+  }
+
+  shrunk = seen.resized(size)
+  proof table.equal_if_alike(shrunk.table, small.table)
+  shrunk == small
+}
+
+// So a table that has been resized is never looser than one that always had a size that divides all
+// of its sizes, as 64 does. Its newest time is still right, and its keys still go idle.
+pub proof fn resized_keys_go_idle(
+  seen: LastSeen,
+  small: LastSeen,
+  reports: [Report],
+  key: [u8],
+  newest: Moment,
+) {
+  require small == seen.resized(64), small.holds(reports)
+  require every report in reports { report.at <= newest }
+  claim lastseen.is_newest_time(seen.newest(), reports)
+  claim every since: Moment {
+    if since - newest > 5m and since >= seen.start() { seen.is_idle_since(key, since) }
+  }
+
+  prove seen.newest() == small.newest()
+  prove lastseen.is_newest_time(small.newest(), reports)
+
+  all_keys_go_idle(small, reports, key, newest)
+}
+
+// Nor is a first time in such a table much before the oldest report.
+pub proof fn no_resized_key_predates_all(
+  seen: FirstSeen,
+  small: FirstSeen,
+  reports: [Report],
+  key: [u8],
+  oldest: Moment,
+  newest: Moment,
+) {
+  require small == seen.resized(64), small.holds(reports)
+  require oldest <= newest, every report in reports { oldest <= report.at <= newest }
+  claim lastseen.is_newest_time(seen.newest(), reports)
+  claim if seen.earliest(key) is some(earliest) { oldest - earliest <= 5m + (newest - oldest) / 7 }
+
+  prove seen.newest() == small.newest()
+  prove lastseen.is_newest_time(small.newest(), reports)
+
+  no_key_predates_all(small, reports, key, oldest, newest)
+}
