@@ -64,6 +64,8 @@ pub fn LastSeen.report(edit self, key: [u8], at: Moment) {
     if (old self).holds(earlier) { @holds(earlier + [Report { key, at }]) }
   }
 
+  claim @hides_as_much_as(old self) by { table.including_hides_as_much(@table, old @table) }
+
   claim never allocates
 
   @table.report(key, at)
@@ -77,6 +79,8 @@ pub fn LastSeen.report_all(edit self, reports: [Report]) {
     if (old self).holds(earlier) { @holds(earlier + reports) }
   }
 
+  claim @hides_as_much_as(old self) by { table.including_hides_as_much(@table, old @table) }
+
   @table.report_all(reports)
 }
 
@@ -88,6 +92,11 @@ pub fn LastSeen.merge(edit self, other: LastSeen) fails Mismatch {
   claim if succeeds { @start() == max(old @start(), other.start()) }
   claim every ours: [Report], theirs: [Report] {
     if succeeds and (old self).holds(ours) and other.holds(theirs) { @holds(ours + theirs) }
+  }
+
+  claim if succeeds { @hides_as_much_as(old self) and @hides_as_much_as(other) } by {
+    table.including_hides_as_much(@table, old @table)
+    table.including_hides_as_much(@table, other.table)
   }
 
   claim never allocates
@@ -113,6 +122,12 @@ pub fn LastSeen.merge_any_size(edit self, other: LastSeen) fails Mismatch {
 
   claim if succeeds { @start() == max(old @start(), other.start()) }
   claim if succeeds { @newest() == later(old @newest(), other.newest()) }
+
+  claim if succeeds { @hides_as_much_as(old self) and @hides_as_much_as(other) } by {
+    table.including_hides_as_much(@table, old @table)
+    table.including_hides_as_much(@table, other.table)
+  }
+
   claim never allocates
 
   @table.merge_any_size(other.table)
@@ -130,6 +145,12 @@ pub fn LastSeen.resized(self, size_in_bytes: ByteCount) -> LastSeen {
       and (result.size_in_bytes() > @size_in_bytes() or result == self)
   } by {
     table.multiple_is_alike(result.table, @table)
+  }
+
+  claim result.hides_as_much_as(self) by { table.including_hides_as_much(result.table, @table) }
+  claim if result.size_in_bytes() % @size_in_bytes() == 0 { @hides_as_much_as(result) } by {
+    table.multiple_is_alike(result.table, @table)
+    table.including_hides_as_much(@table, result.table)
   }
 
   LastSeen { table: @table.resized(size_in_bytes), start: @start }
@@ -159,6 +180,11 @@ pub fn LastSeen.is_idle_since(self, key: [u8], since: Moment) -> Bool {
 // Returns the share of never-reported keys that wouldn't be called idle since a moment, rounded up.
 // Before the start, that's all of them. It reads the whole table.
 pub fn LastSeen.hidden_share(self, since: Moment) -> Share {
+  claim if since < @start() { result == 1_000_000 }
+  claim if result == 0 {
+    every key: [u8] { @is_idle_since(key, since) }
+  }
+
   claim never allocates
 
   if since < @start { return table.whole_share }
@@ -216,6 +242,8 @@ pub fn FirstSeen.report(edit self, key: [u8], at: Moment) {
     if (old self).holds(earlier) { @holds(earlier + [Report { key, at }]) }
   }
 
+  claim @hides_as_much_as(old self) by { table.including_hides_as_much(@table, old @table) }
+
   claim never allocates
 
   @table.report(key, at)
@@ -229,6 +257,8 @@ pub fn FirstSeen.report_all(edit self, reports: [Report]) {
     if (old self).holds(earlier) { @holds(earlier + reports) }
   }
 
+  claim @hides_as_much_as(old self) by { table.including_hides_as_much(@table, old @table) }
+
   @table.report_all(reports)
 }
 
@@ -238,6 +268,11 @@ pub fn FirstSeen.merge(edit self, other: FirstSeen) fails Mismatch {
   claim if succeeds { @keeps(old self) and @keeps(other) } else { identical(self, old self) }
   claim every ours: [Report], theirs: [Report] {
     if succeeds and (old self).holds(ours) and other.holds(theirs) { @holds(ours + theirs) }
+  }
+
+  claim if succeeds { @hides_as_much_as(old self) and @hides_as_much_as(other) } by {
+    table.including_hides_as_much(@table, old @table)
+    table.including_hides_as_much(@table, other.table)
   }
 
   claim never allocates
@@ -261,6 +296,12 @@ pub fn FirstSeen.merge_any_size(edit self, other: FirstSeen) fails Mismatch {
   }
 
   claim if succeeds { @newest() == later(old @newest(), other.newest()) }
+
+  claim if succeeds { @hides_as_much_as(old self) and @hides_as_much_as(other) } by {
+    table.including_hides_as_much(@table, old @table)
+    table.including_hides_as_much(@table, other.table)
+  }
+
   claim never allocates
 
   @table.merge_any_size(other.table)
@@ -279,6 +320,12 @@ pub fn FirstSeen.resized(self, size_in_bytes: ByteCount) -> FirstSeen {
     table.multiple_is_alike(result.table, @table)
   }
 
+  claim result.hides_as_much_as(self) by { table.including_hides_as_much(result.table, @table) }
+  claim if result.size_in_bytes() % @size_in_bytes() == 0 { @hides_as_much_as(result) } by {
+    table.multiple_is_alike(result.table, @table)
+    table.including_hides_as_much(@table, result.table)
+  }
+
   FirstSeen { table: @table.resized(size_in_bytes) }
 }
 
@@ -289,6 +336,10 @@ pub fn FirstSeen.earliest(self, key: [u8]) -> Moment? { ticks.start_of(try @tabl
 // Returns the share of never-reported keys that would be given a first time before a moment,
 // rounded up. It reads the whole table.
 pub fn FirstSeen.hidden_share(self, before: Moment) -> Share {
+  claim if result == 0 {
+    every key: [u8] { not (@earliest(key) is some(first) and first < before) }
+  }
+
   claim never allocates
 
   if before == earliest_moment { return 0 }
@@ -331,6 +382,11 @@ pub spec fn LastSeen.allows_all_of(self, other: LastSeen) -> Bool {
 // Whether it has the other's size and seed too.
 pub spec fn LastSeen.keeps(self, other: LastSeen) -> Bool {
   @size_in_bytes() == other.size_in_bytes() and @seed() == other.seed() and @allows_all_of(other)
+}
+
+// Whether a table's hidden share is at least another's, at every moment.
+pub spec fn LastSeen.hides_as_much_as(self, other: LastSeen) -> Bool {
+  every moment: Moment { @hidden_share(moment) >= other.hidden_share(moment) }
 }
 
 // Whether a table has had these reports and no others, and has rounded each of them only once.
@@ -388,6 +444,11 @@ pub spec fn FirstSeen.allows_all_of(self, other: FirstSeen) -> Bool {
 // Whether it has the other's size and seed too.
 pub spec fn FirstSeen.keeps(self, other: FirstSeen) -> Bool {
   @size_in_bytes() == other.size_in_bytes() and @seed() == other.seed() and @allows_all_of(other)
+}
+
+// Whether a table's hidden share is at least another's, at every moment.
+pub spec fn FirstSeen.hides_as_much_as(self, other: FirstSeen) -> Bool {
+  every moment: Moment { @hidden_share(moment) >= other.hidden_share(moment) }
 }
 
 // Whether a table has had these reports and no others, and has rounded each of them only once.

@@ -132,6 +132,7 @@ pub fn Block.bound(self, side: Side, slots: Slots) -> Tick? {
 // Returns how many places have a bound that allows for a tick.
 pub fn Block.hidden_places(self, side: Side, tick: Tick) -> Int {
   claim 0 <= result <= place_count
+  claim result == @places_allowing(side, tick) by { cells_by_stamp(self, side, tick) }
 
   if side is :last and tick > @reference { return 0 }
 
@@ -227,6 +228,24 @@ pub spec fn Block.includes(self, side: Side, other: Block) -> Bool {
 pub spec fn Block.has(self, side: Side, slots: Slots, tick: Tick) -> Bool {
   opaque
   @reference >= tick and every slot in slots { side.covers(@cell_bound(side, slot), tick) }
+}
+
+// How many ways there are to choose, in each lane, a cell that allows for a tick.
+pub spec fn Block.places_allowing(self, side: Side, tick: Tick) -> Int {
+  opaque
+
+  claim result >= 0
+
+  @cells_allowing(side, tick, 0) * @cells_allowing(side, tick, 1) * @cells_allowing(side, tick, 2)
+    * @cells_allowing(side, tick, 3)
+}
+
+spec fn Block.cells_allowing(self, side: Side, tick: Tick, lane: Lane) -> Int {
+  opaque
+
+  claim 0 <= result <= 15
+
+  range_list(15 * lane, 15 * lane + 15).count(slot => side.covers(@cell_bound(side, slot), tick))
 }
 
 // Returns whichever of two ticks lies further toward this side, if there is one.

@@ -126,3 +126,87 @@ pub proof fn equal_if_each_includes(side: Side, a: Block, b: Block) {
     holds_its_bound(b, side, slot)
   }
 }
+
+// Comparing a cell with a tick's stamp tells whether its bound allows for that tick.
+proof fn cell_by_stamp(block: Block, side: Side, slot: Slot, tick: Tick) {
+  spec cell = block.cells[slot]
+  spec stamp = stamps.pack(min(tick, block.reference), block.reference)
+  claim side.covers(block.cell_bound(side, slot), tick) == match side {
+    :first => stamp <= cell < blank
+    :last => tick <= block.reference and cell <= stamp
+  }
+
+  if cell != blank { stamps.ends_pack_alike(cell, block.reference) }
+  if cell < stamp { stamps.larger_is_older(cell, stamp, block.reference) }
+  if stamp < cell < blank { stamps.larger_is_older(stamp, cell, block.reference) }
+}
+
+proof fn cells_by_stamp(block: Block, side: Side, tick: Tick) {
+  spec stamp = stamps.pack(min(tick, block.reference), block.reference)
+  claim every lane: Lane {
+    block.cells_allowing(side, tick, lane) == match side {
+      :first => block.count_in_lane(lane, stamp, blank - 1)
+      :last => if tick > block.reference { 0 } else { block.count_in_lane(lane, 0, stamp) }
+    }
+  } by {
+    prove every slot in 0..cell_count {
+      side.covers(block.cell_bound(side, slot), tick) == match side {
+        :first => stamp <= block.cells[slot] < blank
+        :last => tick <= block.reference and block.cells[slot] <= stamp
+      }
+    } by {
+      cell_by_stamp(block, side, slot, tick)
+    }
+  }
+}
+
+pub proof fn including_hides_as_much(side: Side, a: Block, b: Block, tick: Tick) {
+  require a.includes(side, b)
+  claim a.places_allowing(side, tick) >= b.places_allowing(side, tick)
+
+  prove every lane: Lane {
+    a.cells_allowing(side, tick, lane) >= b.cells_allowing(side, tick, lane)
+  }
+
+  larger_factors(
+    a.cells_allowing(side, tick, 0),
+    a.cells_allowing(side, tick, 1),
+    a.cells_allowing(side, tick, 2),
+    a.cells_allowing(side, tick, 3),
+    b.cells_allowing(side, tick, 0),
+    b.cells_allowing(side, tick, 1),
+    b.cells_allowing(side, tick, 2),
+    b.cells_allowing(side, tick, 3),
+  )
+}
+
+proof fn larger_factors(a: Int, b: Int, c: Int, d: Int, p: Int, q: Int, r: Int, s: Int) {
+  require 0 <= p <= a, 0 <= q <= b, 0 <= r <= c, 0 <= s <= d
+  claim p * q * r * s <= a * b * c * d
+
+  prove 0 <= p * q <= a * b
+  prove 0 <= p * q * r <= a * b * c
+}
+
+// A key whose bound allows for a tick is in one of the places that are counted.
+pub proof fn key_is_counted(block: Block, side: Side, slots: Slots, tick: Tick) {
+  require every lane in 0..4 { 15 * lane <= slots[lane] < 15 * lane + 15 }
+  require side.covers(block.bound(side, slots), tick)
+  claim block.places_allowing(side, tick) >= 1
+
+  prove every lane: Lane { block.cells_allowing(side, tick, lane) >= 1 } by {
+    prove range_list(15 * lane, 15 * lane + 15)[slots[lane] - 15 * lane] == slots[lane]
+    prove side.covers(block.cell_bound(side, slots[lane]), tick)
+  }
+
+  larger_factors(
+    block.cells_allowing(side, tick, 0),
+    block.cells_allowing(side, tick, 1),
+    block.cells_allowing(side, tick, 2),
+    block.cells_allowing(side, tick, 3),
+    1,
+    1,
+    1,
+    1,
+  )
+}

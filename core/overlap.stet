@@ -121,3 +121,67 @@ pub proof fn inside_just_one(i: Int, n: Int, k: Int, count: Int) {
     at_one_size(n)
   }
 }
+
+// If each block has at least as much as every block that it overlaps, its table's mean is as high.
+pub proof fn mean_is_as_high(ours: [Int], theirs: [Int]) {
+  spec n = ours.size
+  spec m = theirs.size
+
+  require n > 0, m > 0
+  require every i in 0..n {
+    every j in 0..m {
+      if overlaps(i, n, j, m) { ours[i] >= theirs[j] }
+    }
+  }
+
+  claim ours.sum() * m >= theirs.sum() * n
+
+  // Stretch both to n * m items, and compare those one by one.
+  stretched_is_as_high(ours, theirs, n * m)
+  stretched_in_full(ours, m, n - 1, m)
+  stretched_in_full(theirs, n, m - 1, n)
+}
+
+// Returns the sum of the first few items of a list in which each item is repeated.
+spec fn stretched_sum(items: [Int], times: Int, count: Int) -> Int {
+  require times > 0
+
+  if count <= 0 { return 0 }
+  stretched_sum(items, times, count - 1) + (items.get((count - 1) / times) else 0)
+}
+
+proof fn stretched_in_full(items: [Int], times: Int, index: Int, repeats: Int) {
+  require times > 0, 0 <= index < items.size, 0 <= repeats <= times
+  decreases (index, repeats)
+  claim stretched_sum(items, times, index * times + repeats)
+    == items[..index].sum() * times + items[index] * repeats
+
+  if repeats > 0 {
+    stretched_in_full(items, times, index, repeats - 1)
+    prove (index * times + repeats - 1) / times == index
+  } else if index > 0 {
+    stretched_in_full(items, times, index - 1, times)
+  }
+}
+
+proof fn stretched_is_as_high(ours: [Int], theirs: [Int], count: Int) {
+  spec n = ours.size
+  spec m = theirs.size
+
+  require n > 0, m > 0, 0 <= count <= n * m
+  require every i in 0..n {
+    every j in 0..m {
+      if overlaps(i, n, j, m) { ours[i] >= theirs[j] }
+    }
+  }
+
+  claim stretched_sum(ours, m, count) >= stretched_sum(theirs, n, count)
+
+  if count > 0 {
+    stretched_is_as_high(ours, theirs, count - 1)
+    spec i = (count - 1) / m
+    spec j = (count - 1) / n
+    prove 0 <= i < n and 0 <= j < m
+    prove overlaps(i, n, j, m)
+  }
+}

@@ -1,6 +1,6 @@
 // The table behind both LastSeen and FirstSeen. It hashes each key to a few cells of one block.
 
-part table_proofs, size_proofs
+part table_proofs, size_proofs, share_proofs
 
 import bytes { Bytes }
 import splitmix
@@ -231,9 +231,19 @@ pub fn Table.newest(self) -> Tick? {
 
 // Returns the share of places whose bound allows for a tick, rounded up.
 pub fn Table.hidden_share(self, tick: Tick) -> Share {
+  claim (result - 1) * @place_total()
+    < 1_000_000 * @places_allowing(tick)
+    <= result * @place_total()
+  claim if result == 0 {
+    every key: [u8] { not @side.covers(@bound(key), tick) }
+  } by {
+    no_place_no_key(self, tick)
+  }
+
   var hidden: i128 = 0
   for index, block in @blocks {
     invariant 0 <= hidden <= index * place_count
+    invariant hidden == @blocks[..index].sum(each => each.places_allowing(@side, tick))
 
     hidden += block.hidden_places(@side, tick)
   }
@@ -335,6 +345,14 @@ pub spec fn Table.is_alike(self, other: Table) -> Bool {
   every upper: Table {
     if upper.blocks.size == @blocks.size { upper.includes(self) == upper.includes(other) }
   }
+}
+
+// How many places a key can have.
+spec fn Table.place_total(self) -> Int { @blocks.size * 15 * 15 * 15 * 15 }
+
+// How many of those allow for a tick.
+spec fn Table.places_allowing(self, tick: Tick) -> Int {
+  @blocks.sum(each => each.places_allowing(@side, tick))
 }
 
 pub spec fn Table.layout(self) -> Layout { Layout { seed: @seed, block_count: @blocks.size } }
