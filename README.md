@@ -227,7 +227,8 @@ unless you check first.
 
 On one core, a billion keys in an 800 MB table took 57 ns each through `report_all`, 244 ns through
 `report` and 105 ns to query. A tenth were active, and 95% of the rest were found to be idle.
-slow/billion_keys.sh repeats that run.
+slow/billion_keys.sh repeats that run. At that size, the hidden share took 0.2 s, a merge 0.8 s and
+a copy at twice the size 3 s.
 
 ## What's proved
 For both tables, and every key, moment, seed and size:
@@ -236,11 +237,20 @@ For both tables, and every key, moment, seed and size:
 - **No key is idle since before the start** of its table, or of any table that was merged into it.
   For a moment at or after the start, it answers like a table with the same reports that starts at
   `earliest_moment`.
-- **Answers stay safe** through any later reports, coarsening, merges, saves and loads. A merge also
-  keeps the other table's bounds. It succeeds exactly when the sizes and seeds match, and otherwise
-  changes nothing. It gives the later start, and nothing else changes a start.
+- **Answers stay safe** through any later reports, coarsening, merges, resizes, saves and loads. None
+  of those makes a last time earlier or a first time later, and a merge also keeps the other table's
+  bounds. `merge` succeeds exactly when the sizes and seeds match, and `merge_any_size` when the
+  seeds do. Otherwise they change nothing. A merge gives the later start, and nothing else changes a
+  start.
 - **Order changes no answer.** Tables of one size, seed and start that have had the same reports are
-  equal, however those were ordered, repeated, batched or split between merged tables.
+  equal, however those were ordered, repeated, batched or split between merged tables of that size.
+  Any table ends up the same after the same reports and merges, of whatever sizes, in any order.
+- **A copy is what [Growing a table](#growing-a-table) says,** in each of the four cases, and has the
+  same seed, start and newest time. Resizing two tables of one size and merging them is the same as
+  merging and then resizing. `merge_any_size` is the same as resizing the other table and merging it.
+- **No report, merge or resize lowers the hidden share** at any moment. When it's zero, every key is
+  idle since that moment, or for a `FirstSeen`, none has a first time before it. Before a table's
+  start, it's 1,000,000. That it's no higher than it should be is only tested.
 - **Times don't creep.** A key's time is out by at most five minutes and a seventh of its age at its
   block's newest report, unless the key is hidden. That takes a later report in every one of its
   four cells, or for a `FirstSeen`, an earlier one. A last time may also be raised to just before
@@ -252,14 +262,20 @@ For both tables, and every key, moment, seed and size:
   newest one, and ends a five-minute step or time itself. It's none exactly when there are no reports.
 - A key's cells are chosen by XXH64 of the whole key and the whole seed, as core/model.stet says.
 - A new table has no time for any key, except that a `LastSeen` gives the microsecond before its
-  start, if there is one. Its size and seed never change, and `report` and `merge` allocate no memory.
+  start, if there is one. Its size and seed never change.
+- `report`, `merge`, `merge_any_size` and `hidden_share` allocate no memory.
 - A saved table loads as an equal one.
 - No call panics, given a size of at least 64 and enough memory.
 
-The claims are in lastseen.stet, and proved.stet joins them up over a table's life.
+The claims are in lastseen.stet, and proved.stet and proved_sizes.stet join them up over a table's
+life.
 
-**Where the proofs stop.** Those about order, the newest time, how loose an answer is and what a
-start leaves unchanged cover the tables that come from `new` by reports, merges, saves and loads.
+**Where the proofs stop.** Those about splitting reports, the newest time, how loose an answer is
+and what a start leaves unchanged cover the tables that come from `new` by reports, ordinary merges,
+saves and loads. After a resize or a merge across sizes, the newest time is still right and even a
+hidden key is bounded. Beyond that, an answer is only proved to be no looser than it would be at a
+size that divides all the sizes that its reports have been kept at.
+
 Nothing can check that the start you give is true. Forged bytes can load as a table with any times
 in it, though later reports to that table are still safe. The proofs rely on the claims of Stet's
 own libraries for hashing and saving, and they're about one version of this package.
@@ -267,6 +283,9 @@ own libraries for hashing and saving, and they're about one version of this pack
 ## What's only tested
 - How many keys are hidden, in both tables, with short keys and with long paths that have a common
   start or end. Also that each bit of the seed changes which ones.
+- That the hidden share is the exact count for the moment that you give, and that a grown `LastSeen`
+  recovers. Also the shares that this page quotes, and what its nightly job prints.
+- That a copy takes the memory of a new table, and that one of 64 MB is made within ten seconds.
 - That tables of both kinds that the first version saved still load and mean the same, with the
   earliest start and the right newest time. Also that the saved form of a start doesn't change, and
   that the hashes are those of xxHash's C library.

@@ -49,3 +49,9 @@ test "a table takes the memory that it says, however many keys it has seen" {
   table.report_all(keys.map(key => Report { key, at: Moment.epoch() }))
   expect bytes.memory_size(table) == empty
 }
+
+test "a copy takes the memory of a new table of its size" {
+  size = each(1 << 14, 1 << 18)
+  resized = Table.new(:last, 1 << 16, 0).resized(size)
+  expect bytes.memory_size(resized) == bytes.memory_size(Table.new(:last, size, 0))
+}
