@@ -149,7 +149,6 @@ pub fn LastSeen.resized(self, size_in_bytes: ByteCount) -> LastSeen {
 
   claim result.hides_as_much_as(self) by { table.including_hides_as_much(result.table, @table) }
   claim if result.size_in_bytes() % @size_in_bytes() == 0 { @hides_as_much_as(result) } by {
-    table.multiple_is_alike(result.table, @table)
     table.including_hides_as_much(@table, result.table)
   }
 
@@ -322,7 +321,6 @@ pub fn FirstSeen.resized(self, size_in_bytes: ByteCount) -> FirstSeen {
 
   claim result.hides_as_much_as(self) by { table.including_hides_as_much(result.table, @table) }
   claim if result.size_in_bytes() % @size_in_bytes() == 0 { @hides_as_much_as(result) } by {
-    table.multiple_is_alike(result.table, @table)
     table.including_hides_as_much(@table, result.table)
   }
 

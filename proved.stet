@@ -168,7 +168,6 @@ pub fn first_ignores_order(
     spec done = servers[..i].flat_map(each => each)
 
     invariant merged.holds(done)
-    invariant merged.size_in_bytes() == size / 64 * 64 and merged.seed() == seed
 
     prove all == done + batch + servers[i + 1..].flat_map(each => each)
 
@@ -186,7 +185,6 @@ fn first_of(size: ByteCount, seed: u64, reports: [Report]) -> FirstSeen {
   var seen = FirstSeen.new(size, seed)
   for i, report in reports {
     invariant seen.holds(reports[..i])
-    invariant seen.size_in_bytes() == size / 64 * 64 and seen.seed() == seed
 
     seen.report(report.key, report.at)
   }

@@ -92,9 +92,6 @@ pub fn last_ignores_step_order(
   a = last_after(seen, ours)
   b = last_after(seen, theirs)
   proof table.includes_itself(a.table)
-  proof table.includes_itself(b.table)
-  prove last_includes(a, a) and last_includes(b, b)
-  prove last_includes(a, b) and last_includes(b, a)
   proof table.equal_if_each_includes(a.table, b.table)
   a == b
 }
@@ -162,9 +159,6 @@ pub fn first_ignores_step_order(
   a = first_after(seen, ours)
   b = first_after(seen, theirs)
   proof table.includes_itself(a.table)
-  proof table.includes_itself(b.table)
-  prove first_includes(a, a) and first_includes(b, b)
-  prove first_includes(a, b) and first_includes(b, a)
   proof table.equal_if_each_includes(a.table, b.table)
   a == b
 }
@@ -329,9 +323,6 @@ pub proof fn resized_keys_go_idle(
     if since - newest > 5m and since >= seen.start() { seen.is_idle_since(key, since) }
   }
 
-  prove seen.newest() == small.newest()
-  prove lastseen.is_newest_time(small.newest(), reports)
-
   all_keys_go_idle(small, reports, key, newest)
 }
 
@@ -348,9 +339,6 @@ pub proof fn no_resized_key_predates_all(
   require oldest <= newest, every report in reports { oldest <= report.at <= newest }
   claim lastseen.is_newest_time(seen.newest(), reports)
   claim if seen.earliest(key) is some(earliest) { oldest - earliest <= 5m + (newest - oldest) / 7 }
-
-  prove seen.newest() == small.newest()
-  prove lastseen.is_newest_time(small.newest(), reports)
 
   no_key_predates_all(small, reports, key, oldest, newest)
 }

@@ -59,7 +59,6 @@ proof fn rounding_adds_nothing(block: Block, side: Side, slot: Slot, exact: Tick
   if exact is some(tick) and upper.cells[slot] != blank {
     spec theirs = upper.cells[slot]
     spec ours = stamps.repack(block.cells[slot], block.reference, upper.reference)
-    stamps.repacking_never_drifts(tick, block.reference, upper.reference)
     if ours < theirs { stamps.larger_is_older(ours, theirs, upper.reference) }
     if theirs < ours { stamps.larger_is_older(theirs, ours, upper.reference) }
   }
@@ -104,7 +103,6 @@ pub proof fn merge_adds_no_more(side: Side, a: Block, b: Block, merged: Block, u
     }
   } by {
     holds_its_bound(a, side, slot)
-    holds_its_bound(b, side, slot)
     spec exact = side.furthest(a.cell_bound(side, slot), b.cell_bound(side, slot))
     rounding_adds_nothing(merged, side, slot, exact, upper)
   }
@@ -123,7 +121,6 @@ pub proof fn equal_if_each_includes(side: Side, a: Block, b: Block) {
 
   prove every slot in 0..cell_count { a.cells[slot] == b.cells[slot] } by {
     holds_its_bound(a, side, slot)
-    holds_its_bound(b, side, slot)
   }
 }
 
@@ -136,7 +133,6 @@ proof fn cell_by_stamp(block: Block, side: Side, slot: Slot, tick: Tick) {
     :last => tick <= block.reference and cell <= stamp
   }
 
-  if cell != blank { stamps.ends_pack_alike(cell, block.reference) }
   if cell < stamp { stamps.larger_is_older(cell, stamp, block.reference) }
   if stamp < cell < blank { stamps.larger_is_older(stamp, cell, block.reference) }
 }
@@ -183,9 +179,6 @@ pub proof fn including_hides_as_much(side: Side, a: Block, b: Block, tick: Tick)
 proof fn larger_factors(a: Int, b: Int, c: Int, d: Int, p: Int, q: Int, r: Int, s: Int) {
   require 0 <= p <= a, 0 <= q <= b, 0 <= r <= c, 0 <= s <= d
   claim p * q * r * s <= a * b * c * d
-
-  prove 0 <= p * q <= a * b
-  prove 0 <= p * q * r <= a * b * c
 }
 
 // A key whose bound allows for a tick is in one of the places that are counted.
@@ -196,17 +189,5 @@ pub proof fn key_is_counted(block: Block, side: Side, slots: Slots, tick: Tick) 
 
   prove every lane: Lane { block.cells_allowing(side, tick, lane) >= 1 } by {
     prove range_list(15 * lane, 15 * lane + 15)[slots[lane] - 15 * lane] == slots[lane]
-    prove side.covers(block.cell_bound(side, slots[lane]), tick)
   }
-
-  larger_factors(
-    block.cells_allowing(side, tick, 0),
-    block.cells_allowing(side, tick, 1),
-    block.cells_allowing(side, tick, 2),
-    block.cells_allowing(side, tick, 3),
-    1,
-    1,
-    1,
-    1,
-  )
 }

@@ -54,13 +54,6 @@ pub proof fn sharing_a_fraction(numerator: Int, denominator: Int, i: Int, n: Int
   require i * denominator <= numerator * n < (i + 1) * denominator
   require j * denominator <= numerator * m < (j + 1) * denominator
   claim overlaps(i, n, j, m)
-
-  mul_monotonic(i * denominator, numerator * n, m)
-  mul_monotonic(numerator * m + 1, (j + 1) * denominator, n)
-  mul_monotonic(j * denominator, numerator * m, n)
-  mul_monotonic(numerator * n + 1, (i + 1) * denominator, m)
-  if i * m >= (j + 1) * n { mul_monotonic((j + 1) * n, i * m, denominator) }
-  if j * n >= (i + 1) * m { mul_monotonic((i + 1) * m, j * n, denominator) }
 }
 
 // Where two blocks overlap, a table of any size has a block that overlaps both.
@@ -71,11 +64,9 @@ pub proof fn one_between(i: Int, n: Int, j: Int, m: Int, count: Int) {
   if i * m >= j * n {
     spec k = block_at(i, n, count)
     sharing_a_fraction(i, n, i, n, k, count)
-    sharing_a_fraction(i, n, k, count, j, m)
   } else {
     spec k = block_at(j, m, count)
     sharing_a_fraction(j, m, i, n, k, count)
-    sharing_a_fraction(j, m, k, count, j, m)
   }
 }
 
@@ -118,7 +109,6 @@ pub proof fn inside_just_one(i: Int, n: Int, k: Int, count: Int) {
     if overlaps(other, n, k, count) { other == i }
   } by {
     lying_inside(other, n, k, count, i, n)
-    at_one_size(n)
   }
 }
 
@@ -158,7 +148,6 @@ proof fn stretched_in_full(items: [Int], times: Int, index: Int, repeats: Int) {
 
   if repeats > 0 {
     stretched_in_full(items, times, index, repeats - 1)
-    prove (index * times + repeats - 1) / times == index
   } else if index > 0 {
     stretched_in_full(items, times, index - 1, times)
   }
@@ -179,9 +168,8 @@ proof fn stretched_is_as_high(ours: [Int], theirs: [Int], count: Int) {
 
   if count > 0 {
     stretched_is_as_high(ours, theirs, count - 1)
-    spec i = (count - 1) / m
-    spec j = (count - 1) / n
-    prove 0 <= i < n and 0 <= j < m
-    prove overlaps(i, n, j, m)
+
+    // The items at one position come from blocks that overlap.
+    prove overlaps((count - 1) / m, n, (count - 1) / n, m)
   }
 }

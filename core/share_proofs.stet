@@ -41,8 +41,6 @@ proof fn rounding_keeps_order(ours: Int, a: Int, n: Int, theirs: Int, b: Int, m:
   claim ours >= theirs
 
   mul_monotonic(1_000_000 * a, ours * n * 50_625, m)
-  mul_monotonic((theirs - 1) * m * 50_625 + 1, 1_000_000 * b, n)
-  if ours < theirs { mul_monotonic(ours, theirs - 1, n * m) }
 }
 
 proof fn no_place_no_key(table: Table, tick: Tick) {
@@ -50,8 +48,6 @@ proof fn no_place_no_key(table: Table, tick: Tick) {
   claim every key: [u8] { not table.side.covers(table.bound(key), tick) } by {
     spec hash = hash_of(key, table.seed)
     spec home = table.blocks[index_of(hash, table.blocks.size)]
-    prove home.places_allowing(table.side, tick) <= table.places_allowing(tick)
-    placed_as_modeled(table, key)
     if table.side.covers(table.bound(key), tick) {
       block.key_is_counted(home, table.side, slots_of(hash), tick)
     }

@@ -6,7 +6,6 @@ part of table
 pub proof fn includes_itself(table: Table) {
   claim table.includes(table)
 
-  overlap.at_one_size(table.blocks.size)
   prove every each in table.blocks { each.includes(table.side, each) } by {
     block.includes_itself(table.side, each)
   }
@@ -16,9 +15,7 @@ pub proof fn equal_if_each_includes(a: Table, b: Table) {
   require a.size_in_bytes() == b.size_in_bytes(), a.includes(b), b.includes(a)
   claim a == b
 
-  overlap.at_one_size(a.blocks.size)
   prove every i in 0..a.blocks.size { a.blocks[i] == b.blocks[i] } by {
-    prove overlaps(i, a.blocks.size, i, a.blocks.size)
     block.equal_if_each_includes(a.side, a.blocks[i], b.blocks[i])
   }
 }
@@ -27,8 +24,6 @@ pub proof fn equal_if_alike(a: Table, b: Table) {
   require a.size_in_bytes() == b.size_in_bytes(), a.is_alike(b)
   claim a == b
 
-  includes_itself(a)
-  includes_itself(b)
   equal_if_each_includes(a, b)
 }
 
@@ -105,7 +100,6 @@ proof fn absorbing_merges(table: Table, was: Table, other: Table) {
     if upper.includes(table) { upper.includes(was) and upper.includes(other) }
   } by {
     including_carries_over(upper, table, was)
-    including_carries_over(upper, table, other)
   }
 
   prove every upper: Table {
@@ -122,17 +116,6 @@ proof fn absorbing_merges(table: Table, was: Table, other: Table) {
 proof fn absorbing_includes(table: Table, was: Table, other: Table) {
   require table.has_absorbed(was, other)
   claim table.includes(was) and table.includes(other)
-
-  spec count = table.blocks.size
-  overlap.at_one_size(count)
-  prove every i in 0..count {
-    table.blocks[i].includes(table.side, was.blocks[i]) and every j, source in other.blocks {
-      if overlaps(i, count, j, other.blocks.size) { table.blocks[i].includes(table.side, source) }
-    }
-  } by {
-    block.includes_itself(table.side, table.blocks[i])
-    prove has_absorbed(table.blocks[i], was.blocks[i], i, count, other)
-  }
 }
 
 proof fn absorbing_adds_no_more(table: Table, was: Table, other: Table, upper: Table) {
@@ -153,8 +136,6 @@ proof fn absorbing_adds_no_more(table: Table, was: Table, other: Table, upper: T
     } by {
       overlap.through_a_multiple(i, n, k, count, j, m)
     }
-
-    prove has_absorbed(table.blocks[k], was.blocks[k], k, count, other)
   }
 }
 
@@ -164,10 +145,8 @@ proof fn including_is_as_new(table: Table, other: Table) {
 
   spec n = table.blocks.size
   spec m = other.blocks.size
-  overlap.at_one_size(m)
   prove every j in 0..m { other.blocks[j].reference <= (table.newest() else 0) } by {
     overlap.one_between(j, m, j, m, n)
-    prove any i in 0..n { table.blocks[i].includes(table.side, other.blocks[j]) }
   }
 }
 
@@ -177,12 +156,6 @@ proof fn absorbing_keeps_newest(table: Table, was: Table, other: Table) {
 
   absorbing_includes(table, was, other)
   including_is_as_new(table, was)
-  including_is_as_new(table, other)
-  prove every i in 0..table.blocks.size {
-    table.blocks[i].reference <= max(was.newest() else 0, other.newest() else 0)
-  } by {
-    prove has_absorbed(table.blocks[i], was.blocks[i], i, table.blocks.size, other)
-  }
 }
 
 // A copy at a whole multiple has nothing that the original lacks.
@@ -192,9 +165,6 @@ pub proof fn multiple_is_alike(grown: Table, table: Table) {
   claim every key: [u8] { grown.bound(key) == table.bound(key) }
   claim if grown.size_in_bytes() == table.size_in_bytes() { grown == table }
 
-  overlap.in_bytes(table.blocks.size, grown.blocks.size)
-  includes_itself(table)
-  prove table.includes(grown)
   including_is_safe(table, grown)
   including_is_safe(grown, table)
   if grown.size_in_bytes() == table.size_in_bytes() { equal_if_each_includes(grown, table) }
@@ -210,11 +180,9 @@ proof fn merging_absorbs(table: Table, was: Table, other: Table) {
   claim table.is_merge_of(was, other)
 
   spec count = table.blocks.size
-  overlap.at_one_size(count)
   prove every i in 0..count {
     has_absorbed(table.blocks[i], was.blocks[i], i, count, other)
   } by {
-    prove overlaps(i, count, i, count)
     prove every upper: Block {
       upper.includes(was.side, table.blocks[i])
         == (upper.includes(was.side, was.blocks[i]) and upper.includes(was.side, other.blocks[i]))
@@ -239,7 +207,6 @@ proof fn reporting_adds(table: Table, was: Table, hash: u64, tick: Tick) {
 
   includes_itself(table)
   overlap.at_one_size(table.blocks.size)
-  reporting_adds_no_more(table, was, hash, tick, table)
 }
 
 proof fn reporting_adds_no_more(table: Table, was: Table, hash: u64, tick: Tick, upper: Table) {

@@ -99,7 +99,6 @@ pub proof fn ends_pack_alike(stamp: Stamp, reference: Tick) {
   claim first <= last <= reference
   claim pack(first, reference) == stamp and pack(last, reference) == stamp
 
-  if stamp > 0 { larger_is_older(0, stamp, reference) }
   only_one_span_has(first, stamp, pack(first, reference), reference)
   only_one_span_has(last, stamp, pack(last, reference), reference)
 }

@@ -81,7 +81,6 @@ pub fn Table.report_all(edit self, reports: [Report]) {
 
   claim @adds(old self, reports)
 
-  proof includes_itself(self)
   hashes = reports.map(report => hash_of(report.key, @seed))
   for i, report in reports {
     invariant @adds(old self, reports[..i])
@@ -168,15 +167,7 @@ fn Table.absorb(edit self, other: Table) {
     absorbing_keeps_newest(self, old self, other)
   }
 
-  for index in 0..@blocks.size {
-    invariant every i in 0..index {
-      has_absorbed(@blocks[i], (old @blocks)[i], i, @blocks.size, other)
-    }
-
-    invariant every i in index..@blocks.size { @blocks[i] == (old @blocks)[i] }
-
-    absorb_into(edit @blocks[index], index, @blocks.size, other)
-  }
+  for index in 0..@blocks.size { absorb_into(edit @blocks[index], index, @blocks.size, other) }
 }
 
 fn absorb_into(edit target: Block, index: Size, count: Size, other: Table) {
@@ -185,8 +176,6 @@ fn absorb_into(edit target: Block, index: Size, count: Size, other: Table) {
 
   (from, to) = overlapping(index, count, other.blocks.size)
   for source in from..to {
-    invariant target.reference == old target.reference
-      or any each in other.blocks { each.reference == target.reference }
     invariant every upper: Block {
       upper.includes(other.side, target)
         == (upper.includes(other.side, old target)
@@ -242,7 +231,6 @@ pub fn Table.hidden_share(self, tick: Tick) -> Share {
 
   var hidden: i128 = 0
   for index, block in @blocks {
-    invariant 0 <= hidden <= index * place_count
     invariant hidden == @blocks[..index].sum(each => each.places_allowing(@side, tick))
 
     hidden += block.hidden_places(@side, tick)
