@@ -30,7 +30,8 @@ pub type LoadError = saved.LoadError
 // The start of a LastSeen that has its server's whole history.
 pub const earliest_moment: Moment = ticks.earliest_moment
 
-// Bounds when each key was last seen.
+// Bounds when each key was last seen. In both kinds, `table` is internal only so that the proofs in
+// proved_sizes.stet can name it.
 pub type LastSeen { internal table: Table, start: Moment } where table.side == :last
 
 pub LastSeen is Equal
