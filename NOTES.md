@@ -1,16 +1,19 @@
 # Notes
 
 ## Open questions
-- Is it fine that rule 6 now speaks of splitting reports only between tables of one size? A smaller
-  table can't tell where a key would go in a larger one, so a report that arrives through it may
-  give looser answers than one made directly. Only refusing such merges would avoid that.
+- Is it fine that rule 5 now gives way to shifts? Each shift may round an old time once more, so a
+  table that's shifted again and again does creep, in the safe direction. Avoiding that would take
+  a new saved form, so README.md says to shift once, by the whole error.
 
 ## Rules that must always hold
+After a shift, these speak of reports and starts as it moved them.
+
 1. The last time given for a key is never earlier than a time that I reported for it.
 2. The first time given for a key is never later than a time that I reported for it.
 3. A key that's declared idle since some moment has no report at or after that moment.
-4. Merging tables and coarsening old times never break rules 1 to 3.
-5. Old times get coarser, but they don't creep forward, so an idle key does come to look idle.
+4. Merging tables, shifting them and coarsening old times never break rules 1 to 3.
+5. Old times get coarser, but they don't creep forward, so an idle key does come to look idle. A
+   shift may round a time once more, unless it's in the newest 80 minutes of its block.
 6. The order in which I report to one table and merge others into it, of whatever sizes, changes no
    answer, the start and the newest time included. Nor does how the reports were split between
    merged tables of one size.
@@ -25,3 +28,11 @@
     resizing.
 12. No report, merge or resize lowers the hidden share at any moment. When it's zero, every key is
     idle since that moment, or for a FirstSeen, no key has a first time before it.
+13. Shifting by zero leaves a table equal to what it was.
+14. Away from the ends of time, a shift moves the start and the newest time by exactly the offset. A
+    table with no newest time still has none.
+
+## Other rules
+- A report that's shifted past an end of time counts as made at that end, and is rounded like any
+  report there. So a last time or newest time that passes the earliest moment is the end of that
+  moment's five-minute step, and a first time that passes the latest moment is the start of its step.
