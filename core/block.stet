@@ -5,7 +5,7 @@ part block_proofs
 
 import bytes { Bytes }
 import ./stamps
-import ./ticks { Tick }
+import ./ticks { Steps, Tick }
 
 pub const cell_count = 60
 pub const cells_per_key = 4
@@ -102,6 +102,20 @@ pub fn Block.merge(edit self, side: Side, other: Block) {
   }
 
   proof outer_is_furthest(side, @reference)
+}
+
+// Moves the reference and every cell's bound. Spans don't move with them, so a bound that's older
+// than the newest 16 ticks may be rounded again.
+pub fn Block.shift(edit self, side: Side, steps: Steps) {
+  if @reference == 0 { return }  // It has had no reports, and has to stay like a new block.
+
+  to = ticks.shifted(@reference, steps)
+  for slot in 0..cell_count {
+    bound = side.bound(@cells[slot], @reference) else continue
+    @cells[slot] = stamps.pack(ticks.shifted(bound, steps), to)
+  }
+
+  @reference = to
 }
 
 // Returns the tightest bound that any of these cells gives, or none if one of them is blank.

@@ -69,3 +69,32 @@ test "the hidden places are those that a query would find" {
     expect block.hidden_places(side, tick) == hidden_one_by_one(block, side, tick)
   }
 }
+
+const epoch: Tick = 1 << 31  // This is far from the ends of time, and starts a long span.
+
+test "a shift moves the newest 16 ticks exactly" {
+  side = each(Side.all)
+  steps = each(-1001, -1, 1, 66)
+  age = u32(each(0..16))
+  var block = block_with(side, [([0, 1, 2, 3], epoch - age), ([4, 5, 6, 7], epoch)])
+  block.shift(side, steps)
+
+  moved = u32(Int(epoch) + steps)
+  expect block == block_with(side, [([0, 1, 2, 3], moved - age), ([4, 5, 6, 7], moved)])
+}
+
+test "a shift rounds an older bound once more, toward the safe side" {
+  // The older report is somewhere from 64 to 127 ticks after epoch.
+  reports: List<(Slots, Tick)> = [([0, 1, 2, 3], epoch + 100), ([4, 5, 6, 7], epoch + 1000)]
+  var first = block_with(:first, reports), last = block_with(:last, reports)
+  first.shift(:first, 10)
+  last.shift(:last, 10)
+  expect first.bound(:first, [0, 1, 2, 3]) == epoch + 64
+  expect last.bound(:last, [0, 1, 2, 3]) == epoch + 191
+}
+
+test "a block with no reports is still new after a shift" (side: Side, steps: Steps) {
+  var block = Block.new()
+  block.shift(side, steps)
+  expect block == Block.new()
+}

@@ -3,12 +3,19 @@
 
 pub type Tick = u32
 
+// A number of ticks to move by, forward or back. Any Duration has fewer than these limits.
+pub type Steps = Int where -(1 << 32) < it < 1 << 32
+
 pub const earliest_moment = Moment.checked_from_micros(-(1 << 59)) else panic("it's in range")
+pub const latest_moment = Moment.checked_from_micros(1 << 59) else panic("it's in range")
 
 const tick_length = 5m
 
 // The tick that starts at the beginning of 1970.
 const epoch_tick = 1 << 31
+
+const earliest_tick = containing(earliest_moment)
+const latest_tick = containing(latest_moment)
 
 pub fn containing(moment: Moment) -> Tick {
   claim start_of(result) <= moment <= end_of(result)
@@ -22,5 +29,17 @@ pub fn start_of(tick: Tick) -> Moment { Moment.epoch() + since_epoch(tick) }
 
 // Returns the last microsecond of a tick.
 pub fn end_of(tick: Tick) -> Moment { Moment.epoch() + (since_epoch(tick) + tick_length - 1us) }
+
+// Returns how many ticks an offset is, or none if that isn't a whole number.
+pub fn steps_in(offset: Duration) -> Steps? {
+  if offset % tick_length == 0us { offset / tick_length } else { none }
+}
+
+// Moves a tick as its Moments would move, so it stops at either end of time. One that lies beyond
+// an end stands for the Moment there, and sets out from it.
+pub inline fn shifted(tick: Tick, steps: Steps) -> Tick {
+  from = Int(tick.clamp(earliest_tick, latest_tick))
+  u32((from + steps).clamp(earliest_tick, latest_tick))
+}
 
 fn since_epoch(tick: Tick) -> Duration { tick_length * (Int(tick) - epoch_tick) }

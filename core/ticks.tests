@@ -13,3 +13,24 @@ test "the first and last Moments have ticks" {
   expect start_of(containing(first)) == first and start_of(0) == first
   expect end_of(containing(last)) == last and end_of(0xffff_ffff) == last
 }
+
+test steps_in {
+  0us       => 0
+  5m        => 1
+  -8h       => -96
+  7m        => none
+  -1us      => none
+  5m + 1us  => none
+  -5m - 1us => none
+}
+
+test "a tick moves as its Moments do, even past the ends of time" (any_moment: Moment, far: i32) {
+  moment = each(any_moment, earliest_moment, latest_moment)
+  steps = each(Int(far), -1, 0, 1, -3_843_071_682, 3_843_071_682)
+  expect shifted(containing(moment), steps) == containing(moment + 5m * steps)
+}
+
+test "a tick from beyond an end of time sets out from that end" {
+  expect shifted(0, 12) == containing(earliest_moment + 1h)
+  expect shifted(0xffff_ffff, -12) == containing(latest_moment - 1h)
+}
