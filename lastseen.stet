@@ -24,6 +24,9 @@ pub type Share = table.Share
 // Why two tables can't be merged: `:different_sizes` or `:different_seeds`.
 pub type Mismatch = table.Mismatch
 
+// Why a table can't be shifted: the offset isn't a whole number of five-minute steps.
+pub type UnevenOffset = table.UnevenOffset
+
 // Why bytes can't be loaded: `:damaged`, `:not_a_table` or `:wrong_kind`.
 pub type LoadError = saved.LoadError
 
@@ -154,6 +157,15 @@ pub fn LastSeen.resized(self, size_in_bytes: ByteCount) -> LastSeen {
   }
 
   LastSeen { table: @table.resized(size_in_bytes), start: @start }
+}
+
+// Corrects a table whose clock was out by one amount all along. Its reports then count as made that
+// much later, or earlier for a negative offset, and old ones may be rounded once more. The start
+// moves too, unless it's the earliest moment. It fails, and changes nothing, unless the offset is a
+// whole number of five-minute steps.
+pub fn LastSeen.shift(edit self, offset: Duration) fails UnevenOffset {
+  @table.shift(offset)
+  if @start != earliest_moment { @start += offset }
 }
 
 // Returns the latest that a key could have been seen, or none if it certainly never was. A key that
@@ -327,6 +339,11 @@ pub fn FirstSeen.resized(self, size_in_bytes: ByteCount) -> FirstSeen {
 
   FirstSeen { table: @table.resized(size_in_bytes) }
 }
+
+// Corrects a table whose clock was out by one amount all along. Its reports then count as made that
+// much later, or earlier for a negative offset, and old ones may be rounded once more. It fails,
+// and changes nothing, unless the offset is a whole number of five-minute steps.
+pub fn FirstSeen.shift(edit self, offset: Duration) fails UnevenOffset { @table.shift(offset) }
 
 // Returns the earliest that a key could have been reported, or none if it certainly never was. A
 // key that was never reported can have a time too, from others that share its cells.

@@ -41,6 +41,15 @@ pub Mismatch is Shown {
   }
 }
 
+// Why a table can't be shifted. Rounding the offset would hide a choice that's the user's to make.
+pub data UnevenOffset {}
+
+pub UnevenOffset is Shown {
+  fn text(self) -> Text {
+    "a table can only be shifted by a whole number of five-minute steps"
+  }
+}
+
 pub fn Table.new(side: Side, size: ByteCount, seed: u64) -> Table {
   claim result.side == side and result.seed == seed
   claim result.size_in_bytes() == size / block_bytes * block_bytes
@@ -184,6 +193,14 @@ fn absorb_into(edit target: Block, index: Size, count: Size, other: Table) {
 
     target.merge(other.side, other.blocks[source])
   }
+}
+
+pub fn Table.shift(edit self, offset: Duration) fails UnevenOffset {
+  steps = ticks.steps_in(offset) else fail UnevenOffset {}
+
+  // Even no steps would pull in a tick from beyond the ends of time, which forged bytes can have.
+  if steps == 0 { return }
+  for index in 0..@blocks.size { @blocks[index].shift(@side, steps) }
 }
 
 // Returns the furthest tick toward the table's side at which the key could have been reported.
