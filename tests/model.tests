@@ -308,3 +308,88 @@ test "a hidden share is zero just beyond the furthest time that a key has" (
   expect first.hidden_share(oldest) == 0 and first.hidden_share(oldest + 1us) > 0
   expect last.hidden_share(newest + 1us) == 0 and last.hidden_share(newest) > 0
 }
+
+// Returns a whole number of steps, either way, from none to more than it takes to leave time.
+fn offset_from(seed: u64) -> Duration {
+  var rng = random.new(~seed)
+  spread = min(1 << rng.below(33), 3_000_000_000)
+  5m * (rng.below(2 * spread) - spread)
+}
+
+fn moved(reports: [Sighting], offset: Duration) -> List<Sighting> {
+  reports.map(report => Sighting { key: report.key, at: report.at + offset })
+}
+
+fn shifted(take tables: (FirstSeen, LastSeen), offset: Duration) -> (FirstSeen, LastSeen) {
+  var (first, last) = tables
+  first.shift(offset)
+  last.shift(offset)
+  (first, last)
+}
+
+test "a shifted table is one that was told of each report, and each time it gave, moved" (
+  seed: u64,
+  count: u8,
+  blocks: BlockCount,
+  began: Moment,
+) {
+  reports = sightings(seed, count)
+  offset = offset_from(seed)
+  (first, last) = tables_of(reports, 64 * blocks)
+
+  new_start = if began == earliest_moment { began } else { began + offset }
+  var (new_first, new_last) = tables_of(moved(reports, offset), 64 * blocks, new_start)
+  for report in reports {
+    new_first.report(report.key, (first.earliest(report.key) else panic("it has one")) + offset)
+    new_last.report(report.key, (last.latest(report.key) else panic("it has one")) + offset)
+  }
+
+  expect shifted(tables_of(reports, 64 * blocks, began), offset) == (new_first, new_last)
+}
+
+test "if all reports are within 80 minutes, a shift rounds none of them" (
+  seed: u64,
+  blocks: BlockCount,
+) {
+  var rng = random.new(seed), reports = List<Sighting>()
+  for id in 0..50 {
+    reports.push(Sighting { key: "key {id}", at: start + 1s * rng.below(80 * 60) })
+  }
+
+  offset = offset_from(seed)
+  expect shifted(tables_of(reports, 64 * blocks), offset)
+    == tables_of(moved(reports, offset), 64 * blocks)
+}
+
+test "answers stay safe through shifts, with reports, merges, resizes and saves between them" (
+  seed: u64,
+  sizes: [BlockCount; 4],
+) {
+  var (first, last) = tables_of([], 64), all = List<Sighting>()
+  for i, blocks in sizes {
+    reports = sightings(seed +% u64(i), 20)
+    for report in reports[..10] {
+      first.report(report.key, report.at)
+      last.report(report.key, report.at)
+    }
+
+    theirs = tables_of(reports[10..], 128)
+    first.merge_any_size(theirs.0)
+    last.merge_any_size(theirs.1)
+
+    offset = offset_from(seed +% u64(i))
+    first.shift(offset)
+    last.shift(offset)
+    all = moved(all + reports, offset)
+    first = FirstSeen.from_bytes(first.to_bytes()).resized(64 * blocks)
+    last = LastSeen.from_bytes(last.to_bytes()).resized(64 * blocks)
+
+    newest = all.map(report => report.at).max() else panic("there are reports")
+    expect last.newest() is some(at) and 0us <= at - newest < 5m and first.newest() == at
+    for report in all {
+      expect first.earliest(report.key) is some(earliest) and earliest <= report.at
+      expect last.latest(report.key) is some(latest) and latest >= report.at
+      expect not last.is_idle_since(report.key, report.at)
+    }
+  }
+}
