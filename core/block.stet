@@ -107,11 +107,23 @@ pub fn Block.merge(edit self, side: Side, other: Block) {
 // Moves the reference and every cell's bound. Spans don't move with them, so a bound that's older
 // than the newest 16 ticks may be rounded again.
 pub fn Block.shift(edit self, side: Side, steps: Steps) {
+  claim @is_shift_of(side, old self, steps)
+
   if @reference == 0 { return }  // It has had no reports, and has to stay like a new block.
 
   to = ticks.shifted(@reference, steps)
   for slot in 0..cell_count {
+    invariant every each: Slot {
+      @cells[each]
+        == if each < slot {
+          cell_for(shifted((old self).cell_bound(side, each), steps), to)
+        } else {
+          (old @cells)[each]
+        }
+    }
+
     bound = side.bound(@cells[slot], @reference) else continue
+    proof stamps.ends_pack_alike(@cells[slot], @reference)
     @cells[slot] = stamps.pack(ticks.shifted(bound, steps), to)
   }
 
@@ -297,6 +309,24 @@ pub spec fn Block.is_merge_of(self, side: Side, a: Block, b: Block) -> Bool {
   @reference == max(a.reference, b.reference) and every slot: Slot, ours: Tick?, theirs: Tick? {
     if a.holds(slot, ours) and b.holds(slot, theirs) { @holds(slot, side.furthest(ours, theirs)) }
   }
+}
+
+// Whether each cell has an earlier block's bound, moved and then packed once.
+pub spec fn Block.is_shift_of(self, side: Side, was: Block, steps: Steps) -> Bool {
+  if was.reference == 0 { return self == was }
+  @reference == ticks.shifted(was.reference, steps)
+    and every slot: Slot { @holds(slot, shifted(was.cell_bound(side, slot), steps)) }
+}
+
+pub spec fn shifted(bound: Tick?, steps: Steps) -> Tick? { ticks.shifted(try bound, steps) }
+
+// Whether a bound is an exact one, rounded toward this side no more than packing it once may.
+pub spec fn Side.rounds(self, bound: Tick?, exact: Tick?, reference: Tick) -> Bool {
+  tick = exact else return bound is none
+  bound is some(outer)
+    and @covers(outer, tick)
+    and @is_close(outer, tick, reference)
+    and (outer == tick or reference - max(outer, tick) >= 16)
 }
 
 spec fn cell_for(exact: Tick?, reference: Tick) -> u8 {

@@ -191,3 +191,36 @@ pub proof fn key_is_counted(block: Block, side: Side, slots: Slots, tick: Tick) 
     prove range_list(15 * lane, 15 * lane + 15)[slots[lane] - 15 * lane] == slots[lane]
   }
 }
+
+proof fn cell_rounds(block: Block, side: Side, slot: Slot, exact: Tick?) {
+  require block.holds(slot, exact)
+  claim side.rounds(block.cell_bound(side, slot), exact, block.reference)
+
+  if exact is some(tick) {
+    stamps.error_is_small(tick, block.reference)
+    stamps.newest_are_exact(tick, block.reference)
+  }
+}
+
+// A shift keeps the cells in order, so it does to a key's bound what it does to each cell's.
+pub proof fn bound_shifts(block: Block, side: Side, was: Block, steps: Steps, slots: Slots) {
+  require block.is_shift_of(side, was, steps)
+  claim if was.reference == 0 {
+    block.bound(side, slots) == was.bound(side, slots) and (was.bound(side, slots) else 0) == 0
+  } else {
+    side.rounds(block.bound(side, slots), shifted(was.bound(side, slots), steps), block.reference)
+  }
+
+  prove every slot in slots { Side.last.covers(was.reference, was.cell_bound(side, slot)) } by {
+    holds_its_bound(was, side, slot)
+  }
+
+  if was.reference != 0 {
+    prove every slot in slots {
+      exact = shifted(was.cell_bound(side, slot), steps)
+      side.rounds(block.cell_bound(side, slot), exact, block.reference)
+    } by {
+      cell_rounds(block, side, slot, shifted(was.cell_bound(side, slot), steps))
+    }
+  }
+}

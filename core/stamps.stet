@@ -102,3 +102,12 @@ pub proof fn ends_pack_alike(stamp: Stamp, reference: Tick) {
   only_one_span_has(first, stamp, pack(first, reference), reference)
   only_one_span_has(last, stamp, pack(last, reference), reference)
 }
+
+// The newest 16 ticks each have a stamp to themselves.
+pub proof fn newest_are_exact(tick: Tick, reference: Tick) {
+  require tick <= reference
+
+  spec first = first_tick(pack(tick, reference), reference)
+  spec last = last_tick(pack(tick, reference), reference)
+  claim first == last or reference - last >= 16
+}

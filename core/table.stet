@@ -1,6 +1,6 @@
 // The table behind both LastSeen and FirstSeen. It hashes each key to a few cells of one block.
 
-part table_proofs, size_proofs, share_proofs
+part table_proofs, size_proofs, share_proofs, shift_proofs
 
 import bytes { Bytes }
 import splitmix
@@ -8,7 +8,7 @@ import xxh
 import ./block { Block, Side, Slot, Slots, cells_per_key, lane_size, place_count }
 import ./model { Layout }
 import ./overlap { overlapping, overlaps }
-import ./ticks { Tick }
+import ./ticks { Steps, Tick }
 
 const block_bytes = 64
 
@@ -196,6 +196,14 @@ fn absorb_into(edit target: Block, index: Size, count: Size, other: Table) {
 }
 
 pub fn Table.shift(edit self, offset: Duration) fails UnevenOffset {
+  claim succeeds == (ticks.steps_in(offset) is not none)
+  claim @side == old @side and @layout() == old @layout()
+  claim if ticks.steps_in(offset) is some(steps) and steps != 0 {
+    @is_shift_of(old self, steps)
+  } else {
+    identical(self, old self)
+  }
+
   steps = ticks.steps_in(offset) else fail UnevenOffset {}
 
   // Even no steps would pull in a tick from beyond the ends of time, which forged bytes can have.
@@ -343,6 +351,19 @@ pub spec fn Table.adds(self, was: Table, reports: [Report]) -> Bool {
         == (upper.includes(was) and every report in reports { upper.has(report) })
     }
   }
+}
+
+// Whether each block is a shift of an earlier table's.
+pub spec fn Table.is_shift_of(self, was: Table, steps: Steps) -> Bool {
+  opaque
+  @side == was.side
+    and @layout() == was.layout()
+    and every index, block in @blocks { block.is_shift_of(@side, was.blocks[index], steps) }
+}
+
+// Returns the tick of the newest report in a key's block, or 0 if it has none.
+pub spec fn Table.reference_of(self, key: [u8]) -> Tick {
+  @blocks[index_of(hash_of(key, @seed), @blocks.size)].reference
 }
 
 // Whether the same tables of this one's size include it and another.

@@ -32,6 +32,9 @@ pub fn end_of(tick: Tick) -> Moment { Moment.epoch() + (since_epoch(tick) + tick
 
 // Returns how many ticks an offset is, or none if that isn't a whole number.
 pub fn steps_in(offset: Duration) -> Steps? {
+  claim (result is not none) == (offset.micros() % 300_000_000 == 0)
+  claim if result is some(steps) { steps * 300_000_000 == offset.micros() }
+
   if offset % tick_length == 0us { offset / tick_length } else { none }
 }
 
@@ -43,3 +46,8 @@ pub inline fn shifted(tick: Tick, steps: Steps) -> Tick {
 }
 
 fn since_epoch(tick: Tick) -> Duration { tick_length * (Int(tick) - epoch_tick) }
+
+pub proof fn shifts_with_its_moments(at: Moment, offset: Duration, steps: Steps) {
+  require steps_in(offset) == steps
+  claim shifted(containing(at), steps) == containing(at + offset)
+}

@@ -1,0 +1,25 @@
+// The lemmas behind the claims about shifting.
+
+part of table
+
+pub proof fn bound_shifts(table: Table, was: Table, steps: Steps, key: [u8]) {
+  require table.is_shift_of(was, steps)
+  claim if was.reference_of(key) == 0 {
+    table.bound(key) == was.bound(key) and (was.bound(key) else 0) == 0
+  } else {
+    table.side.rounds(
+      table.bound(key),
+      block.shifted(was.bound(key), steps),
+      ticks.shifted(was.reference_of(key), steps),
+    )
+  }
+
+  spec hash = hash_of(key, was.seed)
+  spec index = index_of(hash, was.blocks.size)
+  block.bound_shifts(table.blocks[index], table.side, was.blocks[index], steps, slots_of(hash))
+}
+
+pub proof fn newest_shifts(table: Table, was: Table, steps: Steps) {
+  require table.is_shift_of(was, steps)
+  claim table.newest() == block.shifted(was.newest(), steps)
+}
