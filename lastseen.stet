@@ -164,6 +164,30 @@ pub fn LastSeen.resized(self, size_in_bytes: ByteCount) -> LastSeen {
 // moves too, unless it's the earliest moment. It fails, and changes nothing, unless the offset is a
 // whole number of five-minute steps.
 pub fn LastSeen.shift(edit self, offset: Duration) fails UnevenOffset {
+  claim succeeds == (offset.micros() % 300_000_000 == 0)
+  claim if fails or offset == 0us { identical(self, old self) }
+  claim @size_in_bytes() == old @size_in_bytes() and @seed() == old @seed()
+  claim if succeeds { @start() == moved_start(old @start(), offset) }
+  claim if succeeds { is_moved_newest(@newest(), old @newest(), offset) } by {
+    if offset != 0us { table.newest_shifts(@table, old @table, offset / 5m) }
+  }
+
+  claim if succeeds {
+    every key: [u8], at: Moment {
+      if (old self).allows(key, at) and is_away_from_ends(at, offset) { @allows(key, at + offset) }
+    }
+  } by {
+    if offset != 0us { table.bound_shifts(@table, old @table, offset / 5m, key) }
+  }
+
+  claim if succeeds {
+    every key: [u8] { @has_moved(old self, key, offset) }
+  } by {
+    if offset != 0us { table.bound_shifts(@table, old @table, offset / 5m, key) }
+  }
+
+  claim never allocates
+
   @table.shift(offset)
   if @start != earliest_moment { @start += offset }
 }
@@ -343,7 +367,32 @@ pub fn FirstSeen.resized(self, size_in_bytes: ByteCount) -> FirstSeen {
 // Corrects a table whose clock was out by one amount all along. Its reports then count as made that
 // much later, or earlier for a negative offset, and old ones may be rounded once more. It fails,
 // and changes nothing, unless the offset is a whole number of five-minute steps.
-pub fn FirstSeen.shift(edit self, offset: Duration) fails UnevenOffset { @table.shift(offset) }
+pub fn FirstSeen.shift(edit self, offset: Duration) fails UnevenOffset {
+  claim succeeds == (offset.micros() % 300_000_000 == 0)
+  claim if fails or offset == 0us { identical(self, old self) }
+  claim @size_in_bytes() == old @size_in_bytes() and @seed() == old @seed()
+  claim if succeeds { is_moved_newest(@newest(), old @newest(), offset) } by {
+    if offset != 0us { table.newest_shifts(@table, old @table, offset / 5m) }
+  }
+
+  claim if succeeds {
+    every key: [u8], at: Moment {
+      if (old self).allows(key, at) { @allows(key, at + offset) }
+    }
+  } by {
+    if offset != 0us { table.bound_shifts(@table, old @table, offset / 5m, key) }
+  }
+
+  claim if succeeds {
+    every key: [u8] { @has_moved(old self, key, offset) }
+  } by {
+    if offset != 0us { table.bound_shifts(@table, old @table, offset / 5m, key) }
+  }
+
+  claim never allocates
+
+  @table.shift(offset)
+}
 
 // Returns the earliest that a key could have been reported, or none if it certainly never was. A
 // key that was never reported can have a time too, from others that share its cells.
@@ -445,6 +494,14 @@ pub proof fn LastSeen.stays_close(self, reports: [Report], key: [u8], at: Moment
   table.bound_is_close(@table, reports, key, at, now)
 }
 
+// Whether a key's last time is an earlier table's, moved by an offset and rounded once at most.
+pub spec fn LastSeen.has_moved(self, was: LastSeen, key: [u8], offset: Duration) -> Bool {
+  before = was.latest(key) else return @latest(key) is none
+  newest = ticks.end_of(was.table.reference_of(key))
+  if not is_away_from_ends(before, offset) or newest == ticks.latest_moment { return true }
+  @latest(key) is some(after) and 0us <= after - (before + offset) <= shift_error(newest - before)
+}
+
 // Whether the first time given for a key is no later than `at`.
 pub spec fn FirstSeen.allows(self, key: [u8], at: Moment) -> Bool {
   @earliest(key) is some(earliest) and earliest <= at
@@ -493,6 +550,14 @@ pub proof fn FirstSeen.stays_close(self, reports: [Report], key: [u8], at: Momen
   table.bound_is_close(@table, reports, key, at, now)
 }
 
+// Whether a key's first time is an earlier table's, moved by an offset and rounded once at most.
+pub spec fn FirstSeen.has_moved(self, was: FirstSeen, key: [u8], offset: Duration) -> Bool {
+  before = was.earliest(key) else return @earliest(key) is none
+  newest = ticks.end_of(was.table.reference_of(key))
+  if not is_away_from_ends(before, offset) or newest == ticks.latest_moment { return true }
+  @earliest(key) is some(after) and 0us <= before + offset - after <= shift_error(newest - before)
+}
+
 // Whether a time is no earlier than any report, is less than five minutes after the newest, and
 // ends a five-minute step or time itself. For none, it's whether there are no reports.
 pub spec fn is_newest_time(time: Moment?, reports: [Report]) -> Bool {
@@ -510,3 +575,30 @@ pub spec fn later(a: Moment?, b: Moment?) -> Moment? {
 // The most that rounding moves a time of this age, however many reports and merges it has been
 // through.
 pub spec fn max_error(age: Duration) -> Duration { 5m + age / 7 }
+
+// The most that a shift rounds a time that's this much older than its block's newest.
+pub spec fn shift_error(age: Duration) -> Duration {
+  if age < 80m { 0us } else { age / 7 }
+}
+
+// Whether a time is at least five minutes from either end of time, before and after it's moved.
+pub spec fn is_away_from_ends(at: Moment, offset: Duration) -> Bool {
+  min(at, at + offset) - earliest_moment >= 5m and ticks.latest_moment - max(at, at + offset) >= 5m
+}
+
+// Returns where a shift puts a start. Adding to a Moment stops at the ends of time.
+pub spec fn moved_start(start: Moment, offset: Duration) -> Moment {
+  if start == earliest_moment { start } else { start + offset }
+}
+
+// Whether a newest time has moved by just the offset, or near an end of time, to within five
+// minutes after that. For none, it's whether there was none.
+pub spec fn is_moved_newest(time: Moment?, was: Moment?, offset: Duration) -> Bool {
+  before = was else return time is none
+  time is some(after)
+    and if is_away_from_ends(before, offset) {
+      after == before + offset
+    } else {
+      0us <= after - (before + offset) < 5m
+    }
+}
