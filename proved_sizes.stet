@@ -85,7 +85,7 @@ pub fn last_ignores_step_order(
   ours: [Step<LastSeen>],
   theirs: [Step<LastSeen>],
 ) -> Bool {
-  proved require every step in ours { step is not :resize(_) and theirs.has(step) }
+  proved require every step in ours { not (step is :resize(_) | :shift(_)) and theirs.has(step) }
   proved require every step in theirs { ours.has(step) }
   claim result
 
@@ -97,7 +97,7 @@ pub fn last_ignores_step_order(
 }
 
 fn last_after(was: LastSeen, steps: [Step<LastSeen>]) -> LastSeen {
-  proved require every step in steps { step is not :resize(_) }
+  proved require every step in steps { not (step is :resize(_) | :shift(_)) }
   claim last_is_after(result, was, steps)
 
   var seen = was
@@ -110,6 +110,7 @@ fn last_after(was: LastSeen, steps: [Step<LastSeen>]) -> LastSeen {
       :merge(other) => seen.merge(other) catch _ {}
       :merge_any_size(other) => seen.merge_any_size(other) catch _ {}
       :resize(size) => seen = seen.resized(size)
+      :shift(_) => never
       :save_and_load => seen = LastSeen.from_bytes(seen.to_bytes()) catch _ { never }
     }
   }
@@ -152,7 +153,7 @@ pub fn first_ignores_step_order(
   ours: [Step<FirstSeen>],
   theirs: [Step<FirstSeen>],
 ) -> Bool {
-  proved require every step in ours { step is not :resize(_) and theirs.has(step) }
+  proved require every step in ours { not (step is :resize(_) | :shift(_)) and theirs.has(step) }
   proved require every step in theirs { ours.has(step) }
   claim result
 
@@ -164,7 +165,7 @@ pub fn first_ignores_step_order(
 }
 
 fn first_after(was: FirstSeen, steps: [Step<FirstSeen>]) -> FirstSeen {
-  proved require every step in steps { step is not :resize(_) }
+  proved require every step in steps { not (step is :resize(_) | :shift(_)) }
   claim first_is_after(result, was, steps)
 
   var seen = was
@@ -177,6 +178,7 @@ fn first_after(was: FirstSeen, steps: [Step<FirstSeen>]) -> FirstSeen {
       :merge(other) => seen.merge(other) catch _ {}
       :merge_any_size(other) => seen.merge_any_size(other) catch _ {}
       :resize(size) => seen = seen.resized(size)
+      :shift(_) => never
       :save_and_load => seen = FirstSeen.from_bytes(seen.to_bytes()) catch _ { never }
     }
   }
@@ -211,8 +213,9 @@ spec fn first_has(seen: FirstSeen, step: Step<FirstSeen>) -> Bool {
   }
 }
 
-// One table goes through any steps, at sizes that are all multiples of `size`. Another has that
-// size all along, and so have the tables that it merges. Shrinking the first gives the second.
+// One table goes through any steps but shifts, at sizes that are all multiples of `size`. Another
+// has that size all along, and so have the tables that it merges. Shrinking the first gives the
+// second. A shift rounds by each block's own newest time, which depends on the size.
 pub fn last_shrinks_back(
   size: ByteCount,
   first_size: ByteCount,
@@ -222,7 +225,7 @@ pub fn last_shrinks_back(
 ) -> Bool {
   proved require overlap.divides(size / 64, first_size / 64)
   proved require every step in steps {
-    if step is :resize(next) { overlap.divides(size / 64, next / 64) }
+    step is not :shift(_) and if step is :resize(next) { overlap.divides(size / 64, next / 64) }
   }
 
   claim succeeds and result
@@ -251,6 +254,7 @@ pub fn last_shrinks_back(
         small.merge(other.resized(size))
       }
       :resize(next) => seen = seen.resized(next)
+      :shift(_) => never
       :save_and_load => seen = LastSeen.from_bytes(seen.to_bytes())
     }
   }
@@ -269,7 +273,7 @@ pub fn first_shrinks_back(
 ) -> Bool {
   proved require overlap.divides(size / 64, first_size / 64)
   proved require every step in steps {
-    if step is :resize(next) { overlap.divides(size / 64, next / 64) }
+    step is not :shift(_) and if step is :resize(next) { overlap.divides(size / 64, next / 64) }
   }
 
   claim succeeds and result
@@ -298,6 +302,7 @@ pub fn first_shrinks_back(
         small.merge(other.resized(size))
       }
       :resize(next) => seen = seen.resized(next)
+      :shift(_) => never
       :save_and_load => seen = FirstSeen.from_bytes(seen.to_bytes())
     }
   }

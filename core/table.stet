@@ -288,6 +288,11 @@ fn slots_of(hash: u64) -> Slots {
   slots
 }
 
+// Whether a key's cells allow for a report at a moment.
+pub spec fn Table.allows(self, key: [u8], at: Moment) -> Bool {
+  @side.covers(@bound(key), ticks.containing(at))
+}
+
 // Whether a table is laid out like another, and allows for all that it does, for every key.
 pub spec fn Table.covers(self, other: Table) -> Bool {
   @side == other.side
