@@ -52,6 +52,7 @@ demo/main.stet is a cleanup job that merges the tables of two servers, which dif
 | `merge(other)` | Adds another table's reports, and a `LastSeen` gets the later of the two starts. It fails, and changes nothing, if the sizes or seeds differ. |
 | `merge_any_size(other)` | Does the same for a table of any size, as if that had first been resized to match, but takes no memory. It fails, and changes nothing, if the seeds differ. |
 | `resized(size_in_bytes)` | Returns a copy at any size that `new` takes, with the same seed, start and newest time. It takes no memory beyond the copy. See [Growing a table](#growing-a-table). |
+| `shift(offset)` | Makes every report count as made that much later, or earlier if the offset is negative. It works in place, and takes no memory. It fails with `UnevenOffset`, and changes nothing, unless the offset is a whole number of five-minute steps. See [Correcting a clock](#correcting-a-clock). |
 | `newest()` | Returns the last microsecond of the five-minute step that holds the newest report, merged ones included, or the latest `Moment` if that comes first. It's none without reports. It ignores the start, and reads the whole table. |
 | `to_bytes()`, `from_bytes(data)` | Saves and loads a table, using memory for a whole copy of it. Loading refuses damaged bytes, and the other kind of table. |
 | `a == b` | Tells whether two tables have the same size, seed and contents, and for a `LastSeen`, the same start. |
@@ -65,7 +66,7 @@ that a key was reported. Before you delete anything:
 
 ## Choosing a start
 A start that's too early can lose data, and one that's too late only delays a cleanup. A merge can
-move a start later, and nothing moves it back.
+move a start later, and only a shift moves it back.
 
 | The table is for | Its start |
 |-|-|
@@ -104,7 +105,42 @@ A start in the future does lasting harm too, and `newest()` ignores it. A `First
 check of `newest()`. Allow a little more if your clocks differ.
 
 **If you leave a table out, delete nothing,** because the merged one lacks that server's sightings.
-To carry on, give that server a right clock and a new table that starts now, and merge that one.
+To carry on, give that server a right clock, and correct its table as below. If you can't, give it a
+new table that starts now, and merge that one.
+
+### Correcting a clock
+If you know how far out the clock was, shift its table the other way before you merge it:
+
+```stet
+other.shift(-8h)  // Its clock was eight hours ahead.
+if is_from_the_future(other, Clock.now()) { fail BrokenClock {} }
+seen.merge(other)
+```
+
+**Every time in the table moves, so this is only for a table whose clock was out by one amount all
+along, before it's merged with others.** A time that was right would become wrong, and a busy key
+could then be called idle. So shift the table before it takes any report from the mended clock, too.
+
+A `LastSeen`'s start moves as well, since it came from the same clock, but `earliest_moment` still
+means the whole history, and stays. If you took the start from a right clock, a shift back leaves it
+too early, so merge in an empty table with the true start, as in
+[Choosing a start](#choosing-a-start). A time or start that would pass an end of time stops there.
+
+A time in the newest 80 minutes of its block moves by exactly the offset. An older one may be
+rounded once more, in the safe direction, by up to a seventh of its age. That adds up, and shifting
+back doesn't undo it, so **shift once, by the whole error,** and keep the saved table until
+you're sure.
+
+**If the error isn't a whole number of steps,** round the offset up for a `LastSeen` and down for a
+`FirstSeen`, whichever way the clock was out. Rounding the other way makes answers unsafe.
+
+```stet
+offset = -7m  // The clock was seven minutes ahead.
+last.shift(offset.round_up(5m))  // By -5m, which leaves last times and the start a little late
+first.shift(offset.round_down(5m))  // By -10m, which leaves first times a little early
+```
+
+`newest()` is then out by as much, so allow the check five minutes more.
 
 ## Choosing a size
 Keys share cells, so an active key can hide an idle one. For a `LastSeen`, only the keys that were
@@ -202,7 +238,7 @@ give your servers sizes that divide each other, such as powers of two.
 |-|-|
 | The same size | Equal. |
 | A whole multiple | A table in which every key has the times that it had, with the same hidden share. |
-| A size that divides every size that its reports have been kept at | Equal to a table that had that size all along. |
+| A size that divides every size that its reports have been kept at | Equal to a table that had that size all along, unless it has been shifted. |
 | Any other size | What growing to a common multiple and then shrinking would give. Its answers are safe, but may be looser. |
 
 **A `FirstSeen` never recovers what's already hidden,** because its oldest reports are the ones that
@@ -228,7 +264,7 @@ unless you check first.
 On one core, a billion keys in an 800 MB table took 57 ns each through `report_all`, 244 ns through
 `report` and 105 ns to query. A tenth were active, and 95% of the rest were found to be idle.
 slow/billion_keys.sh repeats that run. At that size, the hidden share took 0.2 s, a merge 0.8 s and
-a copy at twice the size 3 s.
+a copy at twice the size 3 s. A shift took 3 to 6 s.
 
 ## What's proved
 For both tables, and every key, moment, seed and size:
@@ -240,8 +276,17 @@ For both tables, and every key, moment, seed and size:
 - **Answers stay safe** through any later reports, coarsening, merges, resizes, saves and loads. None
   of those makes a last time earlier or a first time later, and a merge also keeps the other table's
   bounds. `merge` succeeds exactly when the sizes and seeds match, and `merge_any_size` when the
-  seeds do. Otherwise they change nothing. A merge gives the later start, and nothing else changes a
-  start.
+  seeds do. Otherwise they change nothing. A merge gives the later start, and nothing else but a
+  shift changes a start.
+- **Answers stay safe through shifts too,** among any of those, with each report and start counted
+  where the shifts have moved it. `shift` succeeds exactly when the offset is a whole number of
+  steps. If it fails, or the offset is zero, it changes nothing.
+- **A shift moves times by its offset.** The start moves by exactly that, unless it's
+  `earliest_moment` or stops at an end of time. Five minutes or more from those ends, so does the
+  newest time, and so does a key's time that's in the newest 80 minutes of its block. An older one
+  is rounded by at most a seventh of its age, in the safe direction. What's said of a key's time
+  leaves out a block whose newest time is the latest `Moment`. A key that had no time still has
+  none, and so does a table that had no newest time.
 - **Order changes no answer.** Tables of one size, seed and start that have had the same reports are
   equal, however those were ordered, repeated, batched or split between merged tables of that size.
   Any table ends up the same after the same reports and merges, of whatever sizes, in any order.
@@ -263,7 +308,7 @@ For both tables, and every key, moment, seed and size:
 - A key's cells are chosen by XXH64 of the whole key and the whole seed, as core/model.stet says.
 - A new table has no time for any key, except that a `LastSeen` gives the microsecond before its
   start, if there is one. Its size and seed never change.
-- `report`, `merge`, `merge_any_size` and `hidden_share` allocate no memory.
+- `report`, `merge`, `merge_any_size`, `shift` and `hidden_share` allocate no memory.
 - A saved table loads as an equal one.
 - No call panics, given a size of at least 64 and enough memory.
 
@@ -274,17 +319,21 @@ life.
 and what a start leaves unchanged cover the tables that come from `new` by reports, ordinary merges,
 saves and loads. After a resize or a merge across sizes, the newest time is still right and even a
 hidden key is bounded. Beyond that, an answer is only proved to be no looser than it would be at a
-size that divides all the sizes that its reports have been kept at.
+size that divides all the sizes that its reports have been kept at. After a shift,
+how loose an answer is and the newest time are only proved by comparison with the table before it.
 
-Nothing can check that the start you give is true. Forged bytes can load as a table with any times
-in it, though later reports to that table are still safe. The proofs rely on the claims of Stet's
-own libraries for hashing and saving, and they're about one version of this package.
+Nothing can check that the start or the offset you give is true. Forged bytes can load as a table
+with any times in it, though later reports to that table are still safe. The proofs rely on the
+claims of Stet's own libraries for hashing and saving, and they're about one version of this
+package.
 
 ## What's only tested
 - How many keys are hidden, in both tables, with short keys and with long paths that have a common
   start or end. Also that each bit of the seed changes which ones.
 - That the hidden share is the exact count for the moment that you give, and that a grown `LastSeen`
   recovers. Also the shares that this page quotes, and what its nightly job prints.
+- That a report that's shifted past an end of time is like one made there, and that rounding an
+  offset as this page says is safe.
 - That a copy takes the memory of a new table, and that one of 64 MB is made within ten seconds.
 - That tables of both kinds that the first version saved still load and mean the same, with the
   earliest start and the right newest time. Also that the saved form of a start doesn't change, and

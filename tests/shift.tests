@@ -135,3 +135,23 @@ test "a report that's shifted past an end of time counts as made there" {
   last.shift(offset)
   expect (first, last) == told_at(end)
 }
+
+test "any error is safely corrected by rounding up for a LastSeen and down for a FirstSeen" (
+  micros: i32,
+  late_by: u32,
+) {
+  offset = each(1us * micros, -7m, 7m)
+  began = utc("2024-01-01T00:00:00")
+  at = began + 1us * late_by
+  var first = FirstSeen.new(64), last = LastSeen.new(64, began - offset)
+  first.report("logo.png", at - offset)
+  last.report("logo.png", at - offset)
+
+  last.shift(offset.round_up(5m))
+  first.shift(offset.round_down(5m))
+  expect began <= last.start() < began + 5m
+  expect last.latest("logo.png") is some(latest) and at <= latest < at + 10m
+  expect first.earliest("logo.png") is some(earliest) and at - 10m < earliest <= at
+}
+
+expect (-7m).round_up(5m) == -5m and (-7m).round_down(5m) == -10m
