@@ -168,9 +168,7 @@ pub fn LastSeen.shift(edit self, offset: Duration) fails UnevenOffset {
   claim if fails or offset == 0us { identical(self, old self) }
   claim @size_in_bytes() == old @size_in_bytes() and @seed() == old @seed()
   claim if succeeds { @start() == moved_start(old @start(), offset) }
-  claim if succeeds { is_moved_newest(@newest(), old @newest(), offset) } by {
-    if offset != 0us { table.newest_shifts(@table, old @table, offset / 5m) }
-  }
+  claim if succeeds { is_moved_newest(@newest(), old @newest(), offset) }
 
   claim if succeeds {
     every key: [u8], at: Moment {
@@ -371,9 +369,7 @@ pub fn FirstSeen.shift(edit self, offset: Duration) fails UnevenOffset {
   claim succeeds == (offset.micros() % 300_000_000 == 0)
   claim if fails or offset == 0us { identical(self, old self) }
   claim @size_in_bytes() == old @size_in_bytes() and @seed() == old @seed()
-  claim if succeeds { is_moved_newest(@newest(), old @newest(), offset) } by {
-    if offset != 0us { table.newest_shifts(@table, old @table, offset / 5m) }
-  }
+  claim if succeeds { is_moved_newest(@newest(), old @newest(), offset) }
 
   claim if succeeds {
     every key: [u8], at: Moment {

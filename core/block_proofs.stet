@@ -211,10 +211,6 @@ pub proof fn bound_shifts(block: Block, side: Side, was: Block, steps: Steps, sl
     side.rounds(block.bound(side, slots), shifted(was.bound(side, slots), steps), block.reference)
   }
 
-  prove every slot in slots { Side.last.covers(was.reference, was.cell_bound(side, slot)) } by {
-    holds_its_bound(was, side, slot)
-  }
-
   if was.reference != 0 {
     prove every slot in slots {
       exact = shifted(was.cell_bound(side, slot), steps)

@@ -19,15 +19,9 @@ pub proof fn bound_shifts(table: Table, was: Table, steps: Steps, key: [u8]) {
   block.bound_shifts(table.blocks[index], table.side, was.blocks[index], steps, slots_of(hash))
 }
 
-pub proof fn newest_shifts(table: Table, was: Table, steps: Steps) {
-  require table.is_shift_of(was, steps)
-  claim table.newest() == block.shifted(was.newest(), steps)
-}
-
 pub proof fn shifting_is_safe(table: Table, was: Table, offset: Duration, key: [u8], at: Moment) {
   require offset % 5m == 0us, table.is_shift_of(was, offset / 5m), was.allows(key, at)
   claim table.allows(key, at + offset)
 
   bound_shifts(table, was, offset / 5m, key)
-  ticks.shifts_with_its_moments(at, offset, offset / 5m)
 }

@@ -206,7 +206,7 @@ proof fn reporting_adds(table: Table, was: Table, hash: u64, tick: Tick) {
   }
 
   includes_itself(table)
-  overlap.at_one_size(table.blocks.size)
+  overlap.at_one_size(table.blocks.size)  // Each block overlaps only itself.
 }
 
 proof fn reporting_adds_no_more(table: Table, was: Table, hash: u64, tick: Tick, upper: Table) {

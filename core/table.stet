@@ -93,6 +93,8 @@ pub fn Table.report_all(edit self, reports: [Report]) {
   hashes = reports.map(report => hash_of(report.key, @seed))
   for i, report in reports {
     invariant @adds(old self, reports[..i])
+
+    // So far, it's the table that these reports would give one at a time.
     invariant every earlier: [Report] {
       if (old self).holds(earlier) { @holds(earlier + reports[..i]) }
     }

@@ -46,8 +46,3 @@ pub inline fn shifted(tick: Tick, steps: Steps) -> Tick {
 }
 
 fn since_epoch(tick: Tick) -> Duration { tick_length * (Int(tick) - epoch_tick) }
-
-pub proof fn shifts_with_its_moments(at: Moment, offset: Duration, steps: Steps) {
-  require steps_in(offset) == steps
-  claim shifted(containing(at), steps) == containing(at + offset)
-}
