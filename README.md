@@ -267,44 +267,31 @@ slow/billion_keys.sh repeats that run. At that size, the hidden share took 0.2 s
 a copy at twice the size 3 s. A shift took 3 to 6 s.
 
 ## What's proved
-For both tables, and every key, moment, seed and size:
+These hold for both kinds of table, and every key, moment, seed and size.
+
+### For any table
 - **Answers are safe.** The last time given is never earlier than a reported time, and the first
   time is never later. A key that's declared idle since a moment has no report at or after it.
 - **No key is idle since before the start** of its table, or of any table that was merged into it.
-  For a moment at or after the start, it answers like a table with the same reports that starts at
-  `earliest_moment`.
-- **Answers stay safe** through any later reports, coarsening, merges, resizes, saves and loads. None
-  of those makes a last time earlier or a first time later, and a merge also keeps the other table's
-  bounds. `merge` succeeds exactly when the sizes and seeds match, and `merge_any_size` when the
-  seeds do. Otherwise they change nothing. A merge gives the later start, and nothing else but a
-  shift changes a start.
-- **Answers stay safe through shifts too,** among any of those, with each report and start counted
-  where the shifts have moved it. `shift` succeeds exactly when the offset is a whole number of
-  steps. If it fails, or the offset is zero, it changes nothing.
-- **A shift moves times by its offset.** The start moves by exactly that, unless it's
-  `earliest_moment` or stops at an end of time. Five minutes or more from those ends, so does the
-  newest time, and so does a key's time that's in the newest 80 minutes of its block. An older one
-  is rounded by at most a seventh of its age, in the safe direction. What's said of a key's time
-  leaves out a block whose newest time is the latest `Moment`. A key that had no time still has
-  none, and so does a table that had no newest time.
-- **Order changes no answer.** Tables of one size, seed and start that have had the same reports are
-  equal, however those were ordered, repeated, batched or split between merged tables of that size.
-  Any table ends up the same after the same reports and merges, of whatever sizes, in any order.
+- **Both stay true** through any later reports, coarsening, merges, resizes, shifts, saves and loads.
+  After a shift, they speak of each report and start where the shift moved it.
+- **Only a shift makes a last time earlier or a first time later.** A merge keeps the other table's
+  bounds too, and gives the later start. Only a merge or a shift changes a start.
+- **A call that fails changes nothing.** `merge` succeeds exactly when the sizes and seeds match,
+  `merge_any_size` when the seeds do, and `shift` when the offset is a whole number of steps.
+- **A shift moves times by its offset.** The newest time moves exactly, and so does the start, unless
+  it's `earliest_moment`. So does a key's time that's within 80 minutes of its block's newest time.
+  One that's further behind may be rounded, in the safe direction, by up to a seventh of that
+  distance. This leaves out times and blocks that reach an end of time. A key or a table that had no
+  time still has none, and a shift by zero changes nothing.
+- **Order changes no answer.** A table ends up the same after the same reports and merges, of
+  whatever sizes, in any order.
 - **A copy is what [Growing a table](#growing-a-table) says,** in each of the four cases, and has the
   same seed, start and newest time. Resizing two tables of one size and merging them is the same as
   merging and then resizing. `merge_any_size` is the same as resizing the other table and merging it.
 - **No report, merge or resize lowers the hidden share** at any moment. When it's zero, every key is
   idle since that moment, or for a `FirstSeen`, none has a first time before it. Before a table's
-  start, it's 1,000,000. That it's no higher than it should be is only tested.
-- **Times don't creep.** A key's time is out by at most five minutes and a seventh of its age at its
-  block's newest report, unless the key is hidden. That takes a later report in every one of its
-  four cells, or for a `FirstSeen`, an earlier one. A last time may also be raised to just before
-  the start.
-- **Even a hidden key is bounded.** From the start on, every key is idle since any moment that's over
-  five minutes after the table's newest report. No first time is before the table's oldest report by
-  more than five minutes and a seventh of the time from that report to the newest.
-- **The newest time is right.** It's never earlier than a report, is less than five minutes after the
-  newest one, and ends a five-minute step or time itself. It's none exactly when there are no reports.
+  start, it's 1,000,000. That it's otherwise the right number is only tested.
 - A key's cells are chosen by XXH64 of the whole key and the whole seed, as core/model.stet says.
 - A new table has no time for any key, except that a `LastSeen` gives the microsecond before its
   start, if there is one. Its size and seed never change.
@@ -312,20 +299,40 @@ For both tables, and every key, moment, seed and size:
 - A saved table loads as an equal one.
 - No call panics, given a size of at least 64 and enough memory.
 
+### Until a table is shifted
+These are proved unless the table, or one that was merged into it, has been shifted.
+- **The newest time is right.** It's never earlier than a report, is less than five minutes after the
+  newest one, and ends a five-minute step or time itself. It's none exactly when there are no reports.
+- **Every key goes idle,** however full the table. It's idle since any moment from the start on
+  that's over five minutes after the table's newest report.
+- **No first time is much before the table's oldest report:** at most five minutes and a seventh of
+  the time from that report to the newest. After a shift, it can be more.
+
+### Until a table is shifted or resized
+These also need all of the table's reports to have been kept at one size, so a merge across sizes
+counts as a resize.
+- **Times don't creep.** A key's time is out by at most five minutes and a seventh of its age at its
+  block's newest report, unless the key is hidden. It's hidden if each of its four cells has had a
+  later report, or for a `FirstSeen`, an earlier one. A last time may also be raised to just before
+  the start.
+- **Splitting reports changes no answer.** Tables of one size, seed and start that have had the same
+  reports are equal, however those were repeated, batched or split between merged tables.
+- **A start only affects the time before it.** For any moment from its start on, a table calls the
+  same keys idle as one with the same reports that starts at `earliest_moment`.
+
+**After a shift or a resize, answers can be looser than this, and the loss adds up.** Each shift may
+round old times again. Each resize or merge between sizes that don't divide each other may hide more
+keys. With no shifts, an answer is still proved to be no looser than it would be at a size that
+divides all the sizes that its reports have been kept at.
+
+### Where the proofs stop
+Nothing can check that the times, the start or the offset you give are true. Forged bytes can load
+as a table with any times in it, though later reports to that table are still safe. The proofs rely
+on the claims of Stet's own libraries for hashing and saving, and they're about one version of this
+package.
+
 The claims are in lastseen.stet, and proved.stet and proved_sizes.stet join them up over a table's
 life.
-
-**Where the proofs stop.** Those about splitting reports, the newest time, how loose an answer is
-and what a start leaves unchanged cover the tables that come from `new` by reports, ordinary merges,
-saves and loads. After a resize or a merge across sizes, the newest time is still right and even a
-hidden key is bounded. Beyond that, an answer is only proved to be no looser than it would be at a
-size that divides all the sizes that its reports have been kept at. After a shift,
-how loose an answer is and the newest time are only proved by comparison with the table before it.
-
-Nothing can check that the start or the offset you give is true. Forged bytes can load as a table
-with any times in it, though later reports to that table are still safe. The proofs rely on the
-claims of Stet's own libraries for hashing and saving, and they're about one version of this
-package.
 
 ## What's only tested
 - How many keys are hidden, in both tables, with short keys and with long paths that have a common
