@@ -15,7 +15,7 @@
 
 ### For the owner to decide
 These follow the rules as they're written, but could hurt a user. The first three can call a busy
-key idle. Today is 2027-01-01, and "idle" means idle for 180 days.
+key idle. In these cases today is 2027-01-01, and "idle" means idle for 180 days.
 
 1. **A slow clock passes README.md's check before a merge.** A server whose clock is a year behind
    reports logo.png today. `is_from_the_future` is false, and the merged table calls logo.png idle.
@@ -44,5 +44,5 @@ key idle. Today is 2027-01-01, and "idle" means idle for 180 days.
    stop it from looking idle. After ten shifts of -8 hours, its first time is 506 days back. Even
    one such shift can leave a first time out by a quarter of its age: 226 days became 282.
 6. **README.md's nightly job doesn't grow at all if its first choice is too large.** With 80 million
-   active keys in 128 MB, 75% are hidden. Eight times that size is over `largest_size`, so it stays at
-   128 MB and says nothing, though 512 MB would fit.
+   active keys in 128 MB, 75% are hidden. Eight times that size is over `largest_size`, so it stays
+   at 128 MB and says nothing, though 512 MB would fit.
