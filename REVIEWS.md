@@ -46,3 +46,50 @@ key idle. In these cases today is 2027-01-01, and "idle" means idle for 180 days
 6. **README.md's nightly job doesn't grow at all if its first choice is too large.** With 80 million
    active keys in 128 MB, 75% are hidden. Eight times that size is over `largest_size`, so it stays
    at 128 MB and says nothing, though 512 MB would fit.
+
+## 2027-01-09, a second look at the same code
+**No bug found.** From projects that import the package, I tried what the review above didn't:
+- Three earlier versions beside this one, each added under another name. They save the same bytes,
+  and give the same answers for tables that this one shifted and resized. The first version refuses
+  a table that has a start.
+- The same 60,000 random steps in optimized, development, JavaScript and Wasm builds, which gave the
+  same answers and bytes. Also `stet publish`, and `stet prove deps` and a release in an importer.
+- Merging a table into itself, and 20 tasks that report to, save, grow and merge one shared table.
+  Batches of 0 to 59 reports with ties, and keys that were empty, 1 MB long or a saved table.
+- Saving and loading 1,144 mixes of size, seed and start, chosen where a saved number changes width.
+- Peak memory to save, load, shift and resize at up to 800 MB, which is what README.md says. Times
+  for batches of one, for a table inside a Map or a port, and for merges between 64 bytes and 256 MB.
+- Seven shapes of key, such as big-endian ids, floats and IP addresses, which hide at the usual rate.
+  The keys that two seeds hide overlap only by chance.
+- README.md's nightly job from 120 starting times, and its advice for a `FirstSeen` over ten years.
+
+### For the owner to decide
+These carry on from the list above, with the same today and the same "idle". The first two can call
+a busy key idle.
+
+7. **A hole in the record can't be seen.** Of 400 daily pieces, each with the whole record's start,
+   the one from ten days ago isn't merged. It has logo.png's only use, so logo.png is called idle,
+   while the start and the newest time both look right. A server that restarts from an older save
+   has the same hole. README.md warns of both, but doesn't say what to do after a crash. Should it
+   say to replay the lost reports, or else to merge in an empty table that starts now?
+8. **A clock that was reset to 1970 for a while passes every check,** even the one that gap 1
+   suggests. logo.png is used today but reported in 1970, and new.txt is reported once the clock is
+   right. The start and the newest time look right, and logo.png is called idle. Merging such a
+   `FirstSeen` also moved a 30-day-old key's first time to 1970 for good, though README.md says that
+   it "only needs the check of `newest()`". Should a table tell its oldest time too?
+9. **The hidden share can look healthy while almost nothing is cleaned up.** A table of 1,000,000
+   bytes has 10,000 keys that were last seen 200 days ago, and 50,000 busy ones from a clock that's a
+   year ahead. The share is 0.6%, but 9,582 of the idle keys are missed. With a right clock it's
+   0.4%, and 42 are. The share is right as it's defined, for keys that were never reported, but
+   "Growing a table" says that "40,000 means that 4% of idle keys are missed", with no exception.
+10. **Growing a `FirstSeen` as README.md advises takes about 100 bytes a key.** One of 1,000,000
+    bytes gets 1,000 new keys a night, and is doubled at 1% and at each further point. It reaches
+    256 MB in seven years, and hides 8.6% after ten. One that had 32 MB all along hides 3.3%. Should
+    README.md say to size it for its whole life, and give this advice a limit as it does the nightly
+    job?
+11. **An importer that says `must not panic` can't be released.** With that line, a `main` that
+    calls `new`, `report` and `is_idle_since` is refused, since "`is_idle_since` may panic". So are
+    calls of `from_bytes` and `resized`. Nothing did panic, and `must only panic explicitly` passes,
+    so this may be a limit of the toolchain. `stet publish` passes, but its 23 `not-assumed`
+    warnings mean that importers have to prove again any claim that they rely on. README.md mentions
+    neither.
