@@ -1,9 +1,7 @@
 # Notes
 
 ## Open questions
-- Is it fine that rule 5 now gives way to shifts? Each shift may round an old time once more, so a
-  table that's shifted again and again does creep, in the safe direction. Avoiding that would take
-  a new saved form, so README.md says to shift once, by the whole error.
+None.
 
 ## Rules that must always hold
 After a shift, these speak of reports and starts as it moved them.
