@@ -91,14 +91,39 @@ Versions from before starts refuse a saved table that has a later one, so upgrad
 A merge can't be undone, and a table from a broken clock spoils a good one for ever. So look first:
 
 ```stet
+import local/lastseen { LastSeen }
+
+const day = 24h
+
+data BrokenClock {}
+
 // The newest time can be up to five minutes after the newest report.
 fn is_from_the_future(other: LastSeen, now: Moment) -> Bool {
   other.start() > now or (other.newest() is some(newest) and newest > now + 5m)
 }
+
+fn merge_last(edit seen: LastSeen, other: LastSeen, now: Moment) {
+  if is_from_the_future(other, now) { fail BrokenClock {} }
+  seen.merge(other)
+}
+
+fn main() {
+  now = Moment.from_seconds(1_798_761_600)  // The start of 2027
+  start = now - 500 * day
+  var last = LastSeen.new(1_000_000, start)
+
+  for (clock, error) in [("right", 0s), ("fast", day)] {
+    var their_last = LastSeen.new(1_000_000, start + error)
+    their_last.report("logo.png", now + error)
+
+    merge_last(edit last, their_last, now) catch BrokenClock {
+      Console.print("{clock} clock: last times refused, so delete nothing")
+    }
+  }
+}
 ```
-```stet
-if is_from_the_future(other, Clock.now()) { fail BrokenClock {} }
-seen.merge(other)
+```text
+fast clock: last times refused, so delete nothing
 ```
 
 A start in the future does lasting harm too, and `newest()` ignores it. A `FirstSeen` only needs the
@@ -185,12 +210,12 @@ age, before it looks again:
 import local/lastseen { LastSeen }
 
 const day = 24h
-const largest_size = 1_000_000_000  // What you can spare. No size cures a broken clock's reports.
 
 // Save `wait_until` along with the table, or each restart would grow it again.
 type Server { seen: LastSeen, wait_until: Moment }
 
-fn Server.grow_if_needed(edit self, now: Moment) {
+// `largest_size` is what you can spare. No size cures a broken clock's reports.
+fn Server.grow_if_needed(edit self, now: Moment, largest_size: Int) {
   cutoff = now - 180 * day
   if now < @wait_until or cutoff < @seen.start() { return }  // The share says nothing of the size.
 
@@ -210,7 +235,7 @@ fn main() {
     now = start + day * night
     active_keys = if night <= 250 { 1000 } else { 4000 }
     for id in 0..active_keys { server.seen.report("file {id}", now) }
-    server.grow_if_needed(now)
+    server.grow_if_needed(now, largest_size: 1_000_000_000)
 
     if night % 200 == 0 {
       percent = server.seen.hidden_share(now - 180 * day) / 10_000

@@ -1,0 +1,36 @@
+#!/bin/sh
+# Runs the README's samples in another project, and compares what they print with the README. Each
+# one's functions are also tested, by a file in test/readme/. Those files end in .in because they
+# only compile beside their samples.
+set -e
+library=$PWD
+scratch=$(mktemp -d)
+trap 'rm -rf "$scratch"' EXIT
+
+# Prints the first block in a language after a heading.
+block() {
+  awk -v heading="$1" -v fence="\`\`\`$2" '
+    inside && $0 == "```" { exit }
+    inside { print }
+    $0 == heading { found = 1 }
+    found && $0 == fence { inside = 1 }
+  ' "$library/README.md"
+}
+
+# Checks the sample after a heading, with the tests that have a name.
+check() {
+  mkdir "$2"
+  block "$1" stet > "$2/main.stet"
+  cp "$library/test/readme/$2.tests.in" "$2/main.tests"
+  stet test --thorough "$2"
+
+  block "$1" text > expected
+  stet run "$2/main.stet" > printed
+  diff expected printed
+}
+
+cd "$scratch"
+stet new . package empty --name user
+stet add "$library" local/lastseen
+check '## Checking before a merge' checking
+check '## Growing a table' growing

@@ -1,0 +1,37 @@
+// Tests the README's check before a merge.
+
+import time
+
+const today = utc("2027-01-01T00:00:00")
+const began = utc("2023-01-01T00:00:00")
+
+fn utc(text: Str) -> Moment { time.parse("{text}Z") else panic("it's a time") }
+
+fn told_at(times: [Moment], start: Moment = began) -> LastSeen {
+  var last = LastSeen.new(1_000_000, start)
+  for at in times { last.report("logo.png", at) }
+  last
+}
+
+// Whether a table passes the check. One that does must be merged, and one that doesn't mustn't be.
+fn last_passes(other: LastSeen) -> Bool {
+  empty = LastSeen.new(1_000_000, lastseen.earliest_moment)
+  var seen = copy empty
+  merge_last(edit seen, other, today) catch BrokenClock {
+    expect seen == empty
+    return false
+  }
+
+  expect seen == other
+  true
+}
+
+test "a report from the future is refused" {
+  expect last_passes(told_at([today]))
+  expect not last_passes(told_at([today, each(today + 5m, utc("2027-01-02T00:00:00"))]))
+}
+
+test "a start in the future is refused" {
+  expect last_passes(told_at([today], start: today))
+  expect not last_passes(told_at([today], start: today + 1us))
+}
