@@ -35,3 +35,7 @@ test "a start in the future is refused" {
   expect last_passes(told_at([today], start: today))
   expect not last_passes(told_at([today], start: today + 1us))
 }
+
+test "a table from a clock that's a year behind is refused" {
+  expect not last_passes(told_at([utc("2025-12-31T12:01:00")]))
+}
