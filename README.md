@@ -88,58 +88,78 @@ seen.merge(LastSeen.new(seen.size_in_bytes(), true_start, seen.seed()))
 Versions from before starts refuse a saved table that has a later one, so upgrade readers first.
 
 ## Checking before a merge
-A merge can't be undone, and a table from a broken clock spoils a good one for ever. So look first:
+A merge can't be undone, and a table from a broken clock spoils a good one for ever. A fast clock
+holds up a cleanup, and a slow one makes busy keys look idle. So check each server's own table first,
+against `used_since`, a recent moment since which you know that the server has been used:
 
 ```stet
-import local/lastseen { LastSeen }
+import local/lastseen { FirstSeen, LastSeen }
 
 const day = 24h
 
 data BrokenClock {}
 
 // The newest time can be up to five minutes after the newest report.
-fn is_from_the_future(other: LastSeen, now: Moment) -> Bool {
-  other.start() > now or (other.newest() is some(newest) and newest > now + 5m)
+fn is_plausible(newest: Moment?, used_since: Moment, now: Moment) -> Bool {
+  newest is some(at) and used_since <= at <= now + 5m
 }
 
-fn merge_last(edit seen: LastSeen, other: LastSeen, now: Moment) {
-  if is_from_the_future(other, now) { fail BrokenClock {} }
+fn merge_last(edit seen: LastSeen, other: LastSeen, used_since: Moment, now: Moment) {
+  if not is_plausible(other.newest(), used_since, now) { fail BrokenClock {} }
+  if other.start() > now { fail BrokenClock {} }  // The newest time ignores the start.
+  seen.merge(other)
+}
+
+fn merge_first(edit seen: FirstSeen, other: FirstSeen, used_since: Moment, now: Moment) {
+  if not is_plausible(other.newest(), used_since, now) { fail BrokenClock {} }
   seen.merge(other)
 }
 
 fn main() {
   now = Moment.from_seconds(1_798_761_600)  // The start of 2027
+  used_since = now - day  // These servers are used every day.
   start = now - 500 * day
-  var last = LastSeen.new(1_000_000, start)
+  var last = LastSeen.new(1_000_000, start), first = FirstSeen.new(1_000_000)
 
-  for (clock, error) in [("right", 0s), ("fast", day)] {
-    var their_last = LastSeen.new(1_000_000, start + error)
+  for (clock, error) in [("right", 0s), ("fast", day), ("slow", -365 * day)] {
+    var their_last = LastSeen.new(1_000_000, start + error), their_first = FirstSeen.new(1_000_000)
     their_last.report("logo.png", now + error)
+    their_first.report("logo.png", now + error)
 
-    merge_last(edit last, their_last, now) catch BrokenClock {
+    merge_last(edit last, their_last, used_since, now) catch BrokenClock {
       Console.print("{clock} clock: last times refused, so delete nothing")
+    }
+
+    merge_first(edit first, their_first, used_since, now) catch BrokenClock {
+      Console.print("{clock} clock: first times refused")
     }
   }
 }
 ```
 ```text
 fast clock: last times refused, so delete nothing
+fast clock: first times refused
+slow clock: last times refused, so delete nothing
+slow clock: first times refused
 ```
 
-A start in the future does lasting harm too, and `newest()` ignores it. A `FirstSeen` only needs the
-check of `newest()`. Allow a little more if your clocks differ.
+Allow a little more at each end if your clocks differ.
+
+**The check misses a clock that was behind by less than your margin,** which is the time from
+`used_since` to now, and up to five minutes more. **It also misses one that was behind for only a
+while,** such as a clock that was reset to 1970 and then mended, since one right report is enough to
+pass.
 
 **If you leave a table out, delete nothing,** because the merged one lacks that server's sightings.
 To carry on, give that server a right clock, and correct its table as below. If you can't, give it a
-new table that starts now, and merge that one.
+new table that starts now, and merge that one without the check, which refuses any empty table.
 
 ### Correcting a clock
 If you know how far out the clock was, shift its table the other way before you merge it:
 
 ```stet
 other.shift(-8h)  // Its clock was eight hours ahead.
-if is_from_the_future(other, Clock.now()) { fail BrokenClock {} }
-seen.merge(other)
+merge_last(edit seen, other, used_since, Clock.now())
 ```
 
 **Every time in the table moves, so this is only for a table whose clock was out by one amount all
@@ -165,7 +185,7 @@ last.shift(offset.round_up(5m))  // By -5m, which leaves last times and the star
 first.shift(offset.round_down(5m))  // By -10m, which leaves first times a little early
 ```
 
-`newest()` is then out by as much, so allow the check five minutes more.
+`newest()` is then out by as much, so allow the check five minutes more at each end.
 
 ## Choosing a size
 Keys share cells, so an active key can hide an idle one. For a `LastSeen`, only the keys that were
