@@ -33,4 +33,5 @@ cd "$scratch"
 stet new . package empty --name user
 stet add "$library" local/lastseen
 check '## Checking before a merge' checking
+check '## Mending a gap in the record' mending
 check '## Growing a table' growing
