@@ -30,3 +30,38 @@ test "if lost reports can't be replayed, no key is idle since before recording r
 
   expect seen.start() == resumed
 }
+
+// What becomes of the reports in a gap. A crash and a missing daily piece both lose them.
+type Fault = lost | behind(u32)
+
+// All of a server's uses, at their true times. Its record is faulty between the gap's two moments.
+data Server { uses: List<(u8, Moment)>, gap: (Moment, Moment), fault: Fault, seed: u64 }
+
+fn Server.whole_since(self) -> Moment { max(@gap.0, @gap.1) }
+
+fn Server.is_in_gap(self, at: Moment) -> Bool { min(@gap.0, @gap.1) <= at < @whole_since() }
+
+fn Server.table(self, start: Moment = lastseen.earliest_moment) -> LastSeen {
+  var seen = LastSeen.new(192, start, @seed)
+  for (key, at) in @uses {
+    if not @is_in_gap(at) {
+      seen.report([key], at)
+    } else if @fault is :behind(seconds) {
+      seen.report([key], at - 1s * seconds)
+    }
+  }
+
+  seen
+}
+
+test "once a gap is mended either way, no key is idle since it was really used" (
+  server: Server,
+  can_replay: Bool,
+) {
+  logged = server.uses.filter(((_, at)) => server.is_in_gap(at)).map(((key, at)) => ([key], at))
+  lost = logged.map(entry => Report { key: entry.0, at: entry.1 })
+
+  var seen = server.table()
+  mend(edit seen, if can_replay { lost[..] } else { none }, server.whole_since())
+  for (key, at) in server.uses { expect not seen.is_idle_since([key], at) }
+}
