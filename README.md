@@ -62,6 +62,7 @@ table has seen many keys, it usually has a first and last time too. So having a 
 that a key was reported. Before you delete anything:
 - Report each thing when it's created, or check its age yourself, as the demo does.
 - Merge every server's table, and remember that a saved one lacks the reports that came after it.
+- After a crash, [mend the gap](#mending-a-gap-in-the-record).
 - Give each `LastSeen` its true start.
 
 ## Choosing a start
@@ -148,7 +149,7 @@ Allow a little more at each end if your clocks differ.
 **The check misses a clock that was behind by less than your margin,** which is the time from
 `used_since` to now, and up to five minutes more. **It also misses one that was behind for only a
 while,** such as a clock that was reset to 1970 and then mended, since one right report is enough to
-pass.
+pass. Treat that as [a gap in the record](#mending-a-gap-in-the-record).
 
 **If you leave a table out, delete nothing,** because the merged one lacks that server's sightings.
 To carry on, give that server a right clock, and correct its table as below. If you can't, give it a
@@ -186,6 +187,67 @@ first.shift(offset.round_down(5m))  // By -10m, which leaves first times a littl
 ```
 
 `newest()` is then out by as much, so allow the check five minutes more at each end.
+
+## Mending a gap in the record
+A server that restarts from an older save has lost the reports in between. Its table can't tell, and
+may call their keys idle. So before you ask, merge or save it, **replay the lost reports, or else move
+the start to when the record was whole again.**
+
+```stet
+import local/lastseen { LastSeen, Report }
+
+const day = 24h
+
+// `lost` has every report from the gap at its true time, or is none if you can't get them all.
+// Repeats do no harm, so a replay can begin well before the gap.
+fn mend(edit seen: LastSeen, lost: [Report]?, whole_since: Moment) {
+  if lost is some(reports) {
+    seen.report_all(reports)
+  } else {
+    // Merging an empty table only moves the start, and never back.
+    seen.merge_any_size(LastSeen.new(64, whole_since, seen.seed()))
+  }
+}
+
+fn main() {
+  now = Moment.from_seconds(1_798_761_600)  // The start of 2027
+  resumed = now - 9 * day
+  saved = LastSeen.new(1_000_000, now - 500 * day).to_bytes()
+  lost = [Report { key: "logo.png", at: resumed - day }]  // It came after the save.
+
+  var replayed = LastSeen.from_bytes(saved), moved = LastSeen.from_bytes(saved)
+  mend(edit replayed, lost, resumed)
+  mend(edit moved, none, resumed)
+
+  for key in ["logo.png", "old.txt"] {
+    Console.print("replayed: {key} is idle: {replayed.is_idle_since(key, now - 180 * day)}")
+    Console.print("moved: {key} is idle: {moved.is_idle_since(key, now - 180 * day)}")
+  }
+}
+```
+```text
+replayed: logo.png is idle: false
+moved: logo.png is idle: false
+replayed: old.txt is idle: true
+moved: old.txt is idle: false
+```
+
+**Moving the start costs a whole idle period of cleanup.** No key is idle since before the new start,
+here or in any table that this one is merged into. So if idle means 180 days, nothing is deleted for
+180 days from then, even if you find the reports later. A replay holds up nothing.
+
+The same rule serves for other gaps:
+
+| The gap | The record was whole again |
+|-|-|
+| A restart from an older save | When recording resumed, and not when the table was saved. |
+| A lost daily piece | At the end of that day. Mend the merged table, each time that you merge the pieces. |
+| A clock that was behind for a while | When the clock was put right. Don't shift the table, since its other times are right. |
+
+**A `FirstSeen` can only be mended by a replay,** since it has no start. Without one, a key that was
+first used in the gap may have no first time, or one that's too late, and nothing shows which keys
+those are. And even a replay doesn't take back a first time that a slow clock made too early. That
+stays for good, in any table that it's merged into as well.
 
 ## Choosing a size
 Keys share cells, so an active key can hide an idle one. For a `LastSeen`, only the keys that were

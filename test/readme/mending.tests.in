@@ -1,10 +1,7 @@
 // Tests the README's rule for a table that has missed some reports.
 
-import local/lastseen { LastSeen, Report }
+import local/lastseen { FirstSeen }
 import time
-
-// The README gives no steps, so a server just loads its save and carries on.
-fn mend(edit _seen: LastSeen, _lost: [Report]?, _whole_since: Moment) {}
 
 const resumed = utc("2026-12-23T00:00:00")
 const july = utc("2026-07-05T00:00:00")
@@ -29,6 +26,43 @@ test "if lost reports can't be replayed, no key is idle since before recording r
   }
 
   expect seen.start() == resumed
+}
+
+test "a moved start holds up a merged table's cleanup for 180 days, whatever is replayed later" {
+  var seen = after_a_crash(), merged = LastSeen.new(1_000_000, lastseen.earliest_moment)
+  mend(edit seen, none, resumed)
+  mend(edit seen, [Report { key: "logo.png", at: resumed - day }], resumed)
+  merged.merge(seen)
+
+  for days in [0, 179, 180] {
+    now = resumed + days * day
+    expect merged.is_idle_since("old.txt", now - 180 * day) == (days == 180)
+  }
+}
+
+test "a replay gives the table that never crashed, even if it begins before the save" {
+  reports = [
+    Report { key: "a.txt", at: utc("2026-12-21T00:00:00") },
+    Report { key: "logo.png", at: utc("2026-12-22T00:00:00") },
+  ]
+
+  var seen = after_a_crash(), whole = LastSeen.new(1_000_000, seen.start())
+  whole.report_all(reports)
+  mend(edit seen, reports, resumed)
+  expect seen == whole
+}
+
+test "a replay mends a first time that's too late, but not one that's too early" {
+  used = utc("2026-12-22T00:00:00")
+  var crashed = FirstSeen.new(1_000_000), slow = FirstSeen.new(1_000_000)
+  crashed.report("logo.png", resumed)
+  slow.report("logo.png", Moment.epoch())
+  expect crashed.earliest("logo.png") == resumed
+
+  crashed.report("logo.png", used)
+  slow.report("logo.png", used)
+  expect crashed.earliest("logo.png") == used
+  expect slow.earliest("logo.png") is some(first) and first <= Moment.epoch()
 }
 
 // What becomes of the reports in a gap. A crash and a missing daily piece both lose them.
@@ -64,4 +98,13 @@ test "once a gap is mended either way, no key is idle since it was really used" 
   var seen = server.table()
   mend(edit seen, if can_replay { lost[..] } else { none }, server.whole_since())
   for (key, at) in server.uses { expect not seen.is_idle_since([key], at) }
+}
+
+test "moving the start changes nothing else, and never moves it back" (
+  server: Server,
+  start: Moment,
+) {
+  var seen = server.table(start)
+  mend(edit seen, none, server.whole_since())
+  expect seen == server.table(max(start, server.whole_since()))
 }
