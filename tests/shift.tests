@@ -155,3 +155,29 @@ test "any error is safely corrected by rounding up for a LastSeen and down for a
 }
 
 expect (-7m).round_up(5m) == -5m and (-7m).round_down(5m) == -10m
+
+// Returns a table that was given its true start, whatever its reports' clock said.
+fn with_true_start(at: Str) -> LastSeen {
+  var seen = LastSeen.new(1_000_000, utc("2026-12-01T00:00:00"))
+  seen.report("logo.png", utc(at))
+  seen
+}
+
+test "reports that were ten years behind are corrected, and a true start stays" {
+  var seen = with_true_start("2017-01-01T12:01:00")
+  seen.shift(3650 * day)
+
+  right = with_true_start("2026-12-30T12:01:00")
+  expect seen.start() == right.start()
+  expect seen == right and seen.to_bytes() == right.to_bytes()
+  expect seen.latest("logo.png") == utc("2026-12-30T12:04:59.999999")
+}
+
+test "once reports from 2099 are corrected, no key is idle since before a true start" {
+  var seen = with_true_start("2099-12-30T12:01:00")
+  seen.shift(-26_663 * day)
+
+  expect not seen.is_idle_since("notes.txt", utc("2026-11-30T23:59:59.999999"))
+  expect seen.is_idle_since("notes.txt", utc("2026-12-01T00:00:00"))
+  expect seen == with_true_start("2026-12-30T12:01:00")
+}
