@@ -393,3 +393,19 @@ test "answers stay safe through shifts, with reports, merges, resizes and saves 
     }
   }
 }
+
+test "once its reports are corrected, a table has its true start, and no key is idle too soon" (
+  seed: u64,
+  count: u8,
+  blocks: BlockCount,
+  began: Moment,
+) {
+  reports = sightings(seed, count)
+  offset = offset_from(seed)
+  var (_, last) = tables_of(reports, 64 * blocks, began)
+  last.shift(offset)
+
+  expect last.start() == began
+  expect began == earliest_moment or not last.is_idle_since("unreported", began - 1us)
+  for report in moved(reports, offset) { expect not last.is_idle_since(report.key, report.at) }
+}
