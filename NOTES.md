@@ -27,8 +27,12 @@ After a shift, these speak of reports and starts as it moved them.
 12. No report, merge or resize lowers the hidden share at any moment. When it's zero, every key is
     idle since that moment, or for a FirstSeen, no key has a first time before it.
 13. Shifting by zero leaves a table equal to what it was.
-14. Away from the ends of time, a shift moves the start and the newest time by exactly the offset. A
-    table with no newest time still has none.
+14. Away from the ends of time, a shift moves the newest time by exactly the offset, and the start
+    too unless I ask to leave it. A table with no newest time still has none.
+15. A shift that leaves the start alone never changes it, and no key is then called idle since a
+    moment before that start, or since its own report's corrected time.
+16. README.md's samples for a broken clock, a gap in the record and a full table run as shown, and
+    do what it says.
 
 ## Other rules
 - A report that's shifted past an end of time counts as made at that end, and is rounded like any

@@ -37,6 +37,7 @@ demo/main.stet is a cleanup job that merges the tables of two servers, which dif
 | `latest(key)` | Returns the latest that the key could have been seen, and never earlier than one microsecond before the start. It's none if the key certainly never was, so only in a table that starts at `earliest_moment`. |
 | `is_idle_since(key, moment)` | Returns true only if the key wasn't seen at or after that moment. It's false for any moment before the start. |
 | `hidden_share(moment)` | Returns the share of never-reported keys that wouldn't be called idle since that moment. It's all of them for a moment before the start. |
+| `shift_reports(offset)` | Does what `shift` does, but leaves the start exactly as it is. See [Correcting a clock](#correcting-a-clock). |
 
 | `FirstSeen` | What it does |
 |-|-|
@@ -52,7 +53,7 @@ demo/main.stet is a cleanup job that merges the tables of two servers, which dif
 | `merge(other)` | Adds another table's reports, and a `LastSeen` gets the later of the two starts. It fails, and changes nothing, if the sizes or seeds differ. |
 | `merge_any_size(other)` | Does the same for a table of any size, as if that had first been resized to match, but takes no memory. It fails, and changes nothing, if the seeds differ. |
 | `resized(size_in_bytes)` | Returns a copy at any size that `new` takes, with the same seed, start and newest time. It takes no memory beyond the copy. See [Growing a table](#growing-a-table). |
-| `shift(offset)` | Makes every report count as made that much later, or earlier if the offset is negative. It works in place, and takes no memory. It fails with `UnevenOffset`, and changes nothing, unless the offset is a whole number of five-minute steps. See [Correcting a clock](#correcting-a-clock). |
+| `shift(offset)` | Makes every report count as made that much later, or earlier if the offset is negative, and moves a `LastSeen`'s start too. It works in place, and takes no memory. It fails with `UnevenOffset`, and changes nothing, unless the offset is a whole number of five-minute steps. See [Correcting a clock](#correcting-a-clock). |
 | `newest()` | Returns the last microsecond of the five-minute step that holds the newest report, merged ones included, or the latest `Moment` if that comes first. It's none without reports. It ignores the start, and reads the whole table. |
 | `to_bytes()`, `from_bytes(data)` | Saves and loads a table, using memory for a whole copy of it. Loading refuses damaged bytes, and the other kind of table. |
 | `a == b` | Tells whether two tables have the same size, seed and contents, and for a `LastSeen`, the same start. |
@@ -67,7 +68,7 @@ that a key was reported. Before you delete anything:
 
 ## Choosing a start
 A start that's too early can lose data, and one that's too late only delays a cleanup. A merge can
-move a start later, and only a shift moves it back.
+move a start later, and only `shift` moves it back.
 
 | The table is for | Its start |
 |-|-|
@@ -156,21 +157,55 @@ To carry on, give that server a right clock, and correct its table as below. If 
 new table that starts now, and merge that one without the check, which refuses any empty table.
 
 ### Correcting a clock
-If you know how far out the clock was, shift its table the other way before you merge it:
+If you know how far out the clock was, shift its table the other way, and then check and merge it.
+For a clock that was eight hours ahead, that's `shift(-8h)`.
 
-```stet
-other.shift(-8h)  // Its clock was eight hours ahead.
-merge_last(edit seen, other, used_since, Clock.now())
-```
-
-**Every time in the table moves, so this is only for a table whose clock was out by one amount all
+**Every report in the table moves, so this is only for a table whose clock was out by one amount all
 along, before it's merged with others.** A time that was right would become wrong, and a busy key
 could then be called idle. So shift the table before it takes any report from the mended clock, too.
 
-A `LastSeen`'s start moves as well, since it came from the same clock, but `earliest_moment` still
-means the whole history, and stays. If you took the start from a right clock, a shift back leaves it
-too early, so merge in an empty table with the true start, as in
-[Choosing a start](#choosing-a-start). A time or start that would pass an end of time stops there.
+For a `LastSeen`, choose the call by where its start came from:
+
+| The start came from | Use | The start then |
+|-|-|-|
+| The same wrong clock, as when the server made the table with `Clock.now()` | `shift` | Moves with the reports. |
+| A right clock or a calendar | `shift_reports` | Stays exactly as it is. |
+| `earliest_moment` | Either | Stays, and still means the whole history. |
+
+The wrong call leaves the start out by the whole offset. Too early can lose data, and too late only
+delays a cleanup, so if you can't tell, use `shift` to go forward and `shift_reports` to go back.
+
+```stet
+import local/lastseen { LastSeen }
+
+const day = 24h
+
+fn main() {
+  start = Moment.from_seconds(1_796_083_200)  // 2026-12-01
+  used = start + 29 * day + 12h + 1m
+
+  for error in [-3650 * day, 26_663 * day] {  // A clock that's behind, and then one that's ahead
+    var wrong_start = LastSeen.new(1_000_000, start + error)
+    wrong_start.report("logo.png", used + error)
+    wrong_start.shift(-error)
+
+    var true_start = LastSeen.new(1_000_000, start)
+    true_start.report("logo.png", used + error)
+    true_start.shift_reports(-error)
+
+    if true_start.latest("logo.png") is some(latest) {
+      Console.print("equal: {wrong_start == true_start}, from {true_start.start()} to {latest}")
+    }
+  }
+}
+```
+```text
+equal: true, from 2026-12-01T00:00:00.000Z to 2026-12-30T12:04:59.999999Z
+equal: true, from 2026-12-01T00:00:00.000Z to 2026-12-30T12:04:59.999999Z
+```
+
+The rest of this section holds for both calls. A time or start that would pass an end of time stops
+there.
 
 A time in the newest 80 minutes of its block moves by exactly the offset. An older one may be
 rounded once more, in the safe direction, by up to a seventh of its age. That adds up, and shifting

@@ -161,8 +161,8 @@ pub fn LastSeen.resized(self, size_in_bytes: ByteCount) -> LastSeen {
 
 // Corrects a table whose clock was out by one amount all along. Its reports then count as made that
 // much later, or earlier for a negative offset, and old ones may be rounded once more. The start
-// moves too, unless it's the earliest moment. It fails, and changes nothing, unless the offset is a
-// whole number of five-minute steps.
+// moves too, unless it's the earliest moment, so use `shift_reports` if that was right. It fails,
+// and changes nothing, unless the offset is a whole number of five-minute steps.
 pub fn LastSeen.shift(edit self, offset: Duration) fails UnevenOffset {
   claim succeeds == (offset.micros() % 300_000_000 == 0)
   claim if fails or offset == 0us { identical(self, old self) }
@@ -188,6 +188,20 @@ pub fn LastSeen.shift(edit self, offset: Duration) fails UnevenOffset {
 
   @table.shift(offset)
   if @start != earliest_moment { @start += offset }
+}
+
+// Does what `shift` does to the reports, and leaves the start exactly as it is. It's for a table
+// whose start came from a right clock.
+pub fn LastSeen.shift_reports(edit self, offset: Duration) fails UnevenOffset {
+  claim succeeds == (offset.micros() % 300_000_000 == 0)
+  claim if fails or offset == 0us { identical(self, old self) }
+  claim @size_in_bytes() == old @size_in_bytes() and @seed() == old @seed()
+  claim @start() == old @start()
+  claim if succeeds { is_moved_newest(@newest(), old @newest(), offset) }
+
+  claim never allocates
+
+  @table.shift(offset)
 }
 
 // Returns the latest that a key could have been seen, or none if it certainly never was. A key that

@@ -1,7 +1,7 @@
 #!/bin/sh
-# Runs the README's samples in another project, and compares what they print with the README. Each
-# one's functions are also tested, by a file in test/readme/. Those files end in .in because they
-# only compile beside their samples.
+# Runs the README's samples in another project, and compares what they print with the README. The
+# functions in them are also tested, by the files in test/readme/. Those files end in .in because
+# they only compile beside their samples.
 set -e
 library=$PWD
 scratch=$(mktemp -d)
@@ -17,21 +17,26 @@ block() {
   ' "$library/README.md"
 }
 
-# Checks the sample after a heading, with the tests that have a name.
-check() {
+# Runs the sample after a heading, in a new folder.
+run() {
   mkdir "$2"
   block "$1" stet > "$2/main.stet"
-  cp "$library/test/readme/$2.tests.in" "$2/main.tests"
-  stet test --thorough "$2"
-
   block "$1" text > expected
   stet run "$2/main.stet" > printed
   diff expected printed
+}
+
+# Also runs the tests that have the folder's name.
+check() {
+  run "$1" "$2"
+  cp "$library/test/readme/$2.tests.in" "$2/main.tests"
+  stet test --thorough "$2"
 }
 
 cd "$scratch"
 stet new . package empty --name user
 stet add "$library" local/lastseen
 check '## Checking before a merge' checking
+run '### Correcting a clock' correcting
 check '## Mending a gap in the record' mending
 check '## Growing a table' growing

@@ -403,9 +403,25 @@ test "once its reports are corrected, a table has its true start, and no key is 
   reports = sightings(seed, count)
   offset = offset_from(seed)
   var (_, last) = tables_of(reports, 64 * blocks, began)
-  last.shift(offset)
+  last.shift_reports(offset)
 
   expect last.start() == began
   expect began == earliest_moment or not last.is_idle_since("unreported", began - 1us)
   for report in moved(reports, offset) { expect not last.is_idle_since(report.key, report.at) }
+}
+
+test "shifting just the reports is the same as shifting them, and then giving the table its start" (
+  seed: u64,
+  count: u8,
+  blocks: BlockCount,
+  began: Moment,
+) {
+  reports = sightings(seed, count)
+  offset = offset_from(seed)
+  var (_, last) = tables_of(reports, 64 * blocks, began)
+  last.shift_reports(offset)
+
+  var (_, expected) = shifted(tables_of(reports, 64 * blocks), offset)
+  expected.merge(LastSeen.new(64 * blocks, began))
+  expect last == expected and last.to_bytes() == expected.to_bytes()
 }

@@ -165,7 +165,7 @@ fn with_true_start(at: Str) -> LastSeen {
 
 test "reports that were ten years behind are corrected, and a true start stays" {
   var seen = with_true_start("2017-01-01T12:01:00")
-  seen.shift(3650 * day)
+  seen.shift_reports(3650 * day)
 
   right = with_true_start("2026-12-30T12:01:00")
   expect seen.start() == right.start()
@@ -175,9 +175,25 @@ test "reports that were ten years behind are corrected, and a true start stays" 
 
 test "once reports from 2099 are corrected, no key is idle since before a true start" {
   var seen = with_true_start("2099-12-30T12:01:00")
-  seen.shift(-26_663 * day)
+  seen.shift_reports(-26_663 * day)
 
   expect not seen.is_idle_since("notes.txt", utc("2026-11-30T23:59:59.999999"))
   expect seen.is_idle_since("notes.txt", utc("2026-12-01T00:00:00"))
+  expect seen == with_true_start("2026-12-30T12:01:00")
+}
+
+test "a shift that isn't asked to leave the start still moves it" {
+  var seen = with_true_start("2017-01-01T12:01:00")
+  seen.shift(3650 * day)
+  expect seen.start() == utc("2036-11-28T00:00:00")
+}
+
+test "shifting just the reports changes nothing if it fails, or is by zero" {
+  var seen = with_true_start("2099-12-30T12:01:00")
+  seen.shift_reports(-26_663 * day)
+
+  expect seen.shift_reports(each(7m, -7m)) fails UnevenOffset {}
+  expect seen == with_true_start("2026-12-30T12:01:00")
+  seen.shift_reports(0s)
   expect seen == with_true_start("2026-12-30T12:01:00")
 }
