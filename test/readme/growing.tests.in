@@ -31,3 +31,9 @@ test "with room to spare, a table that hides 73% grows to eight times its size" 
   expect nights[180].share / 10_000 == 73
   expect grows_once_on_night_180(nights, 65_536)
 }
+
+test "a table that has no room for eight times its size grows to four times" {
+  nights = nights_with(largest_size: 50_000)
+  expect grows_once_on_night_180(nights, 32_768)
+  expect nights[400..].all(night => night.share == 68_266)
+}
