@@ -1,5 +1,9 @@
 // Tests the README's nightly job.
 
+import system { FakeLog }
+
+with Log = FakeLog.new()
+
 const began = Moment.from_seconds(1_767_225_600)  // The start of 2026
 
 // How the table was after a night's job.
@@ -36,4 +40,30 @@ test "a table that has no room for eight times its size grows to four times" {
   nights = nights_with(largest_size: 50_000)
   expect grows_once_on_night_180(nights, 32_768)
   expect nights[400..].all(night => night.share == 68_266)
+}
+
+// From one block to eight, with from no keys to far too many.
+type BlockCount = Int where 1 <= it <= 8
+type KeyCount = Int where 0 <= it <= 400
+type Limit = Int where 0 <= it <= 5000
+
+test "a table that's too full grows as far as it needs and may, or else the job says so" (
+  blocks: BlockCount,
+  keys: KeyCount,
+  limit: Limit,
+) {
+  was = 64 * blocks
+  now = began + 180 * day
+  var server = Server { seen: LastSeen.new(was, began), wait_until: began }
+  for id in 0..keys { server.seen.report("file {id}", now) }
+  share = server.seen.hidden_share(began)
+
+  // Each multiple, and the share that it takes to need it.
+  sizes = [(2, 100_000), (4, 210_000), (8, 620_000)]
+    .filter(((multiple, over)) => share > over and was * multiple <= limit)
+    .map(((multiple, _)) => was * multiple)
+
+  server.grow_if_needed(now, limit)
+  expect server.seen.size_in_bytes() == (sizes.max() else was)
+  expect Log.lines.size == Int(share > 100_000 and sizes.is_empty())
 }
