@@ -321,7 +321,8 @@ Grow a `LastSeen` once that's over about 10%. To get it back to about 4%:
 **Growing doesn't lower the share at once.** A copy can't tell which keys its cells came from, so
 old reports hide as much as they did. Only later ones use the whole new size. A nightly job that
 grows whenever the share is high would therefore never stop. This one waits for the old reports to
-age, before it looks again:
+age, before it looks again. It halves its multiple until that fits your limit. If even twice the size
+doesn't fit, it logs that the table can't grow, every night that it needs to:
 
 ```stet
 import local/lastseen { LastSeen }
@@ -337,9 +338,17 @@ fn Server.grow_if_needed(edit self, now: Moment, largest_size: Int) {
   if now < @wait_until or cutoff < @seen.start() { return }  // The share says nothing of the size.
 
   share = @seen.hidden_share(cutoff)
-  size = @seen.size_in_bytes() * if share > 620_000 { 8 } else if share > 210_000 { 4 } else { 2 }
-  if share <= 100_000 or size > largest_size { return }
-  @seen = @seen.resized(size)
+  if share <= 100_000 { return }
+
+  size = @seen.size_in_bytes()
+  var multiple = if share > 620_000 { 8 } else if share > 210_000 { 4 } else { 2 }
+  while multiple >= 2 and size * multiple > largest_size { multiple /= 2 }
+  if multiple < 2 {
+    Log.line("the table hides {share / 10_000}%, and can't grow within {largest_size} bytes")
+    return
+  }
+
+  @seen = @seen.resized(size * multiple)
 
   // Rounding moves a report by up to a seventh of its age, so 180 days can take just over 210.
   @wait_until = now + 211 * day

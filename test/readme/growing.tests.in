@@ -7,7 +7,7 @@ with Log = FakeLog.new()
 const began = Moment.from_seconds(1_767_225_600)  // The start of 2026
 
 // How the table was after a night's job.
-data Night { size: Int, share: Int }
+data Night { size: Int, share: Int, lines_logged: Int }
 
 // Runs the job on a table of 8,192 bytes and 5,000 active keys. Night 0 is the table's start.
 fn nights_with(largest_size: Int) -> List<Night> {
@@ -20,7 +20,7 @@ fn nights_with(largest_size: Int) -> List<Night> {
 
     server.grow_if_needed(now, largest_size)
     share = server.seen.hidden_share(now - 180 * day)
-    nights.push(Night { size: server.seen.size_in_bytes(), share })
+    nights.push(Night { size: server.seen.size_in_bytes(), share, lines_logged: Log.lines.size })
   }
 
   nights
@@ -40,6 +40,22 @@ test "a table that has no room for eight times its size grows to four times" {
   nights = nights_with(largest_size: 50_000)
   expect grows_once_on_night_180(nights, 32_768)
   expect nights[400..].all(night => night.share == 68_266)
+  expect Log.lines == []
+}
+
+test "a table that has just room for twice its size grows to that" {
+  nights = nights_with(largest_size: 16_384)
+  expect grows_once_on_night_180(nights, 16_384)
+
+  // It's still too full once its old reports have aged.
+  expect nights[390].lines_logged == 0 and nights[391].lines_logged == 1
+}
+
+test "if twice the size doesn't fit, the job says every night that the table can't grow" {
+  nights = nights_with(largest_size: 16_383)
+  expect nights.all(night => night.size == 8192)
+  expect nights[179..182].map(night => night.lines_logged) == [0, 1, 2]
+  expect Log.lines[0] == "the table hides 73%, and can't grow within 16383 bytes"
 }
 
 // From one block to eight, with from no keys to far too many.
