@@ -385,6 +385,13 @@ that you gave `new`. At any other larger size, many new blocks take on the repor
 Growing by just one block can take the share from 4% to 21%. The same goes for `merge_any_size`, so
 give your servers sizes that divide each other, such as powers of two.
 
+**Unless one `size_in_bytes()` divides the other, merge one way only.** Merging the same reports one
+way again loses nothing more. But if two such tables are merged into each other, the loss grows with
+every round, even with no new reports. A table of 1,000,000 bytes that hides 0.4% is merged into one
+of 1,500,000, and that is merged back. It then hides 7%, and after ten rounds 95%. With 2,000,000 in
+place of 1,500,000, it stays at 0.4%. Reports that come back through a third table count as merged
+both ways.
+
 | A copy at | Is |
 |-|-|
 | The same size | Equal. |
@@ -408,9 +415,10 @@ five-minute steps, which is the finest there is, and the steps double as times g
 adds at most five minutes and a seventh of a time's age, or about two weeks at six months.
 
 **No time is refused,** since a refused report is a lost sighting. A report from far in the future
-makes the keys in its block coarse for good, so they may not look idle again. One report only affects
-one block, but a server with a broken clock soon reaches them all, and a merge passes the damage on,
-unless you check first.
+makes the keys in its block coarse for good, so they may not look idle again. A report is written to
+one block, but a resize or a merge across sizes copies it to every block that shares keys with that
+one, and merging back and forth can spread it to them all. A server with a broken clock soon reaches
+them all too, and a merge passes the damage on, unless you check first.
 
 On one core, a billion keys in an 800 MB table took 57 ns each through `report_all`, 244 ns through
 `report` and 105 ns to query. A tenth were active, and 95% of the rest were found to be idle.
