@@ -426,7 +426,8 @@ slow/billion_keys.sh repeats that run. At that size, the hidden share took 0.2 s
 a copy at twice the size 3 s. A shift took 3 to 6 s.
 
 ## What's proved
-These hold for both kinds of table, and every key, moment, seed and size.
+These hold for both kinds of table, and every key, moment, seed and size. A shift is either `shift` or
+`shift_reports`.
 
 ### For any table
 - **Answers are safe.** The last time given is never earlier than a reported time, and the first
@@ -435,14 +436,16 @@ These hold for both kinds of table, and every key, moment, seed and size.
 - **Both stay true** through any later reports, coarsening, merges, resizes, shifts, saves and loads.
   After a shift, they speak of each report and start where the shift moved it.
 - **Only a shift makes a last time earlier or a first time later.** A merge keeps the other table's
-  bounds too, and gives the later start. Only a merge or a shift changes a start.
+  bounds too, and gives the later start. Only a merge or `shift` changes a start.
 - **A call that fails changes nothing.** `merge` succeeds exactly when the sizes and seeds match,
-  `merge_any_size` when the seeds do, and `shift` when the offset is a whole number of steps.
-- **A shift moves times by its offset.** The newest time moves exactly, and so does the start, unless
+  `merge_any_size` when the seeds do, and a shift when the offset is a whole number of steps.
+- **`shift` moves times by its offset.** The newest time moves exactly, and so does the start, unless
   it's `earliest_moment`. So does a key's time that's within 80 minutes of its block's newest time.
   One that's further behind may be rounded, in the safe direction, by up to a seventh of that
   distance. This leaves out times and blocks that reach an end of time. A key or a table that had no
   time still has none, and a shift by zero changes nothing.
+- **`shift_reports` never changes the start,** and otherwise leaves the same table that `shift` would.
+  So no key is then idle since before that start, or since its own report's corrected time.
 - **Order changes no answer.** A table ends up the same after the same reports and merges, of
   whatever sizes, in any order.
 - **A copy is what [Growing a table](#growing-a-table) says,** in each of the four cases, and has the
@@ -454,7 +457,7 @@ These hold for both kinds of table, and every key, moment, seed and size.
 - A key's cells are chosen by XXH64 of the whole key and the whole seed, as core/model.stet says.
 - A new table has no time for any key, except that a `LastSeen` gives the microsecond before its
   start, if there is one. Its size and seed never change.
-- `report`, `merge`, `merge_any_size`, `shift` and `hidden_share` allocate no memory.
+- `report`, `merge`, `merge_any_size`, a shift and `hidden_share` allocate no memory.
 - A saved table loads as an equal one.
 - No call panics, given a size of at least 64 and enough memory.
 
@@ -497,7 +500,9 @@ life.
 - How many keys are hidden, in both tables, with short keys and with long paths that have a common
   start or end. Also that each bit of the seed changes which ones.
 - That the hidden share is the exact count for the moment that you give, and that a grown `LastSeen`
-  recovers. Also the shares that this page quotes, and what its nightly job prints.
+  recovers. Also the shares that this page quotes, and what merging both ways loses.
+- That this page's samples for checking a table, correcting a clock, mending a gap and growing a
+  table run as shown, and do what it says.
 - That a report that's shifted past an end of time is like one made there, and that rounding an
   offset as this page says is safe.
 - That a copy takes the memory of a new table, and that one of 64 MB is made within ten seconds.

@@ -15,8 +15,11 @@ pub type Step<T> =
   | merge(T)
   | merge_any_size(T)
   | resize(ByteCount)
-  | shift(Duration)
+  | shift(Shift)
   | save_and_load
+
+// A FirstSeen has no start, so for it, only the offset matters.
+pub data Shift { offset: Duration, moves_start: Bool }
 
 // Whatever the table held before and whatever happens to it afterward, the key's last time is never
 // earlier than a report, and the key is never called idle since that report or any earlier moment.
@@ -39,7 +42,8 @@ pub fn last_is_never_early(edit seen: LastSeen, key: [u8], at: Moment, steps: [S
       :merge(other) => seen.merge(other) catch _ {}
       :merge_any_size(other) => seen.merge_any_size(other) catch _ {}
       :resize(size) => seen = seen.resized(size)
-      :shift(offset) => seen.shift(offset) catch _ {}
+      :shift(shift) if shift.moves_start => seen.shift(shift.offset) catch _ {}
+      :shift(shift) => seen.shift_reports(shift.offset) catch _ {}
       :save_and_load => seen = LastSeen.from_bytes(seen.to_bytes())
     }
 
@@ -61,12 +65,12 @@ spec fn time_after<T>(at: Moment, steps: [Step<T>]) -> Moment {
 
 // Returns how far a step moves times, which is not at all unless it's a shift that succeeds.
 spec fn offset_of<T>(step: Step<T>) -> Duration {
-  if step is :shift(offset) and offset % 5m == 0us { offset } else { 0us }
+  if step is :shift(shift) and shift.offset % 5m == 0us { shift.offset } else { 0us }
 }
 
 // A table can't know what was seen before it began. So whatever it holds and whatever happens to
 // it, no key is called idle since before its start, or that of any table that was merged into it.
-// Each of those starts moves with the shifts that come after it.
+// Each of those starts moves with the shifts that come after it, except those that leave the start.
 pub fn never_idle_before_start(edit seen: LastSeen, steps: [Step<LastSeen>]) {
   claim every key: [u8], since: Moment {
     if seen.is_idle_since(key, since) {
@@ -88,7 +92,8 @@ pub fn never_idle_before_start(edit seen: LastSeen, steps: [Step<LastSeen>]) {
       :merge(other) => seen.merge(other) catch _ {}
       :merge_any_size(other) => seen.merge_any_size(other) catch _ {}
       :resize(size) => seen = seen.resized(size)
-      :shift(offset) => seen.shift(offset) catch _ {}
+      :shift(shift) if shift.moves_start => seen.shift(shift.offset) catch _ {}
+      :shift(shift) => seen.shift_reports(shift.offset) catch _ {}
       :save_and_load => seen = LastSeen.from_bytes(seen.to_bytes())
     }
   }
@@ -111,12 +116,29 @@ spec fn merges_start_by(seen: LastSeen, steps: [Step<LastSeen>], moment: Moment)
 // Returns where a start is after the steps from one position on.
 spec fn start_after(start: Moment, steps: [Step<LastSeen>], from: Int) -> Moment {
   if steps.size <= max(from, 0) { return start }
-  moved_start(start_after(start, steps[..steps.size - 1], from), offset_of(steps[steps.size - 1]))
+  before = start_after(start, steps[..steps.size - 1], from)
+  last = steps[steps.size - 1]
+  if last is :shift(shift) and shift.moves_start {
+    moved_start(before, offset_of(last))
+  } else {
+    before
+  }
 }
 
 spec fn size_after(size: Int, steps: [Step<LastSeen>]) -> Int {
   last = steps.last() else return size
   if last is :resize(bytes) { bytes / 64 * 64 } else { size_after(size, steps[..steps.size - 1]) }
+}
+
+// The two ways to shift a LastSeen differ only in its start.
+pub fn shifts_differ_only_in_start(seen: LastSeen, offset: Duration) -> (LastSeen, LastSeen) {
+  proved require offset % 5m == 0us
+  claim succeeds and result.0.table == result.1.table
+
+  var moved = seen, kept = seen
+  moved.shift(offset)
+  kept.shift_reports(offset)
+  (moved, kept)
 }
 
 // A key's first time is never later than a report, whatever happens afterward.
@@ -133,7 +155,7 @@ pub fn first_is_never_late(edit seen: FirstSeen, key: [u8], at: Moment, steps: [
       :merge(other) => seen.merge(other) catch _ {}
       :merge_any_size(other) => seen.merge_any_size(other) catch _ {}
       :resize(size) => seen = seen.resized(size)
-      :shift(offset) => seen.shift(offset) catch _ {}
+      :shift(shift) => seen.shift(shift.offset) catch _ {}
       :save_and_load => seen = FirstSeen.from_bytes(seen.to_bytes())
     }
   }
