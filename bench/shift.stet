@@ -24,16 +24,20 @@ fn main() -> u8 {
 
   count = size / 8
   var first = FirstSeen.new(size), last = LastSeen.new(size, start + ahead)
+  var true_start = LastSeen.new(size, start)
   for id in 0..count {
     first.report(key_of(id), time_of(id) + ahead)
     last.report(key_of(id), time_of(id) + ahead)
+    true_start.report(key_of(id), time_of(id) + ahead)
   }
 
   timed("shift, of first times", () => first.shift(-ahead) catch e { panic("{e}") })
   timed("shift, of last times", () => last.shift(-ahead) catch e { panic("{e}") })
+  timed("shift, of just reports", () => true_start.shift_reports(-ahead) catch e { panic("{e}") })
 
   newest = time_of(min(count, 100_000) - 1) + 5m - 1us
   var wrong = Int(last.start() != start or last.newest() != newest or first.newest() != newest)
+  wrong += Int(true_start != last)
   for id in 0..count {
     at = time_of(id)
     wrong += Int(not (first.earliest(key_of(id)) is some(earliest) and earliest <= at))
