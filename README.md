@@ -91,8 +91,8 @@ Versions from before starts refuse a saved table that has a later one, so upgrad
 
 ## Checking before a merge
 A merge can't be undone, and a table from a broken clock spoils a good one for ever. A fast clock
-holds up a cleanup, and a slow one makes busy keys look idle. So check each server's own table first,
-against `used_since`, a recent moment since which you know that the server has been used:
+holds up a cleanup, and a slow one makes busy keys look idle. So check each server's own table
+first, against `used_since`, a recent moment since which you know that the server has been used:
 
 ```stet
 import local/lastseen { FirstSeen, LastSeen }
@@ -225,8 +225,8 @@ first.shift(offset.round_down(5m))  // By -10m, which leaves first times a littl
 
 ## Mending a gap in the record
 A server that restarts from an older save has lost the reports in between. Its table can't tell, and
-may call their keys idle. So before you ask, merge or save it, **replay the lost reports, or else move
-the start to when the record was whole again.**
+may call their keys idle. So before you ask, merge or save it, **replay the lost reports, or else
+move the start to when the record was whole again.**
 
 ```stet
 import local/lastseen { LastSeen, Report }
@@ -267,9 +267,9 @@ replayed: old.txt is idle: true
 moved: old.txt is idle: false
 ```
 
-**Moving the start costs a whole idle period of cleanup.** No key is idle since before the new start,
-here or in any table that this one is merged into. So if idle means 180 days, nothing is deleted for
-180 days from then, even if you find the reports later. A replay holds up nothing.
+**Moving the start costs a whole idle period of cleanup.** No key is idle since before the new
+start, here or in any table that this one is merged into. So if idle means 180 days, nothing is
+deleted for 180 days from then, even if you find the reports later. A replay holds up nothing.
 
 The same rule serves for other gaps:
 
@@ -277,7 +277,7 @@ The same rule serves for other gaps:
 |-|-|
 | A restart from an older save | When recording resumed, and not when the table was saved. |
 | A lost daily piece | At the end of that day. Mend the merged table, each time that you merge the pieces. |
-| A clock that was behind for a while | When the clock was put right. Don't shift the table, since its other times are right. |
+| A clock that was behind for a while | When the clock was put right. Don't shift the table, since its other times are right. If the start came from that clock, move it to the true one even after a replay. |
 
 **A `FirstSeen` can only be mended by a replay,** since it has no start. Without one, a key that was
 first used in the gap may have no first time, or one that's too late, and nothing shows which keys
@@ -321,8 +321,8 @@ Grow a `LastSeen` once that's over about 10%. To get it back to about 4%:
 **Growing doesn't lower the share at once.** A copy can't tell which keys its cells came from, so
 old reports hide as much as they did. Only later ones use the whole new size. A nightly job that
 grows whenever the share is high would therefore never stop. This one waits for the old reports to
-age, before it looks again. It halves its multiple until that fits your limit. If even twice the size
-doesn't fit, it logs that the table can't grow, every night that it needs to:
+age, before it looks again. It halves its multiple until that fits your limit. If even twice the
+size doesn't fit, it logs that the table can't grow, every night that it needs to:
 
 ```stet
 import local/lastseen { LastSeen }
@@ -426,8 +426,8 @@ slow/billion_keys.sh repeats that run. At that size, the hidden share took 0.2 s
 a copy at twice the size 3 s. A shift took 3 to 6 s.
 
 ## What's proved
-These hold for both kinds of table, and every key, moment, seed and size. A shift is either `shift` or
-`shift_reports`.
+These hold for both kinds of table, and every key, moment, seed and size. A shift is either `shift`
+or `shift_reports`.
 
 ### For any table
 - **Answers are safe.** The last time given is never earlier than a reported time, and the first
@@ -439,13 +439,13 @@ These hold for both kinds of table, and every key, moment, seed and size. A shif
   bounds too, and gives the later start. Only a merge or `shift` changes a start.
 - **A call that fails changes nothing.** `merge` succeeds exactly when the sizes and seeds match,
   `merge_any_size` when the seeds do, and a shift when the offset is a whole number of steps.
-- **`shift` moves times by its offset.** The newest time moves exactly, and so does the start, unless
-  it's `earliest_moment`. So does a key's time that's within 80 minutes of its block's newest time.
-  One that's further behind may be rounded, in the safe direction, by up to a seventh of that
+- **`shift` moves times by its offset.** The newest time moves exactly, and so does the start,
+  unless it's `earliest_moment`. So does a key's time that's within 80 minutes of its block's newest
+  time. One that's further behind may be rounded, in the safe direction, by up to a seventh of that
   distance. This leaves out times and blocks that reach an end of time. A key or a table that had no
   time still has none, and a shift by zero changes nothing.
-- **`shift_reports` never changes the start,** and otherwise leaves the same table that `shift` would.
-  So no key is then idle since before that start, or since its own report's corrected time.
+- **`shift_reports` never changes the start,** and otherwise leaves the same table that `shift`
+  would. So no key is then idle since before that start, or since its own report's corrected time.
 - **Order changes no answer.** A table ends up the same after the same reports and merges, of
   whatever sizes, in any order.
 - **A copy is what [Growing a table](#growing-a-table) says,** in each of the four cases, and has the

@@ -120,7 +120,7 @@ fn swap_tables(edit ours: LastSeen, edit theirs: LastSeen, rounds: Size) {
   }
 }
 
-test "merging one way between sizes that don't divide each other loses no more after the first time" {
+test "merging one way between sizes that don't divide each other only loses the first time" {
   ours = busy_table()
   var theirs = LastSeen.new(1_500_000, start)
   theirs.merge_any_size(ours)
@@ -145,13 +145,7 @@ test "merging both ways between such sizes loses more with every round" {
   expect july_share(ours) / 10_000 == 95
 }
 
-test "merging both ways between sizes that divide each other leaves the smaller table as it was" {
-  var ours = busy_table(), theirs = LastSeen.new(2_000_000, start)
-  swap_tables(edit ours, edit theirs, rounds: 10)
-  expect july_share(ours) == 3820 and july_share(theirs) == 3820 and ours == busy_table()
-}
-
-test "reports that come back through a third table lose more too, though both sizes divide its own" {
+test "merging both ways through a third table loses more too, though both sizes divide its own" {
   var ours = busy_table(), theirs = LastSeen.new(1_200_000, start)
   var all = LastSeen.new(6_000_000, start)
   for _ in 0..3 {
@@ -161,6 +155,12 @@ test "reports that come back through a third table lose more too, though both si
     ours.merge_any_size(all)
     expect july_share(ours) > was
   }
+}
+
+test "merging both ways between sizes that divide each other leaves the smaller table as it was" {
+  var ours = busy_table(), theirs = LastSeen.new(2_000_000, start)
+  swap_tables(edit ours, edit theirs, rounds: 10)
+  expect july_share(ours) == 3820 and july_share(theirs) == 3820 and ours == busy_table()
 }
 
 test "a resize or a merge across sizes spreads one report to more blocks" {
