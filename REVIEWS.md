@@ -1,4 +1,6 @@
 # Reviews
+The owner has since decided gaps 1 and 3 to 8 below, and README.md and NOTES.md say how. Gaps 2 and
+9 to 11 are still open.
 
 ## 2027-01-09, after `shift` was added
 **No bug found.** From a separate project that imports the package, I tried:
