@@ -1,33 +1,18 @@
 // Checks the correction of a table whose clock was out.
 
 import lastseen { FirstSeen, LastSeen, UnevenOffset, earliest_moment }
-import time
-
-const day = 24h
-const latest_moment = Moment.checked_from_micros(1 << 59) else panic("it's in range")
-
-fn utc(text: Str) -> Moment { time.parse("{text}Z") else panic("it's a time") }
-
-// Returns the east server's tables, as they'd be if its clock had been this far ahead.
-fn east(ahead: Duration = 0s) -> (FirstSeen, LastSeen) {
-  var first = FirstSeen.new(1_000_000)
-  var last = LastSeen.new(1_000_000, utc("2024-01-01T00:00:00") + ahead)
-  for (key, at) in [("logo.png", "2026-12-30T12:01:00"), ("old.txt", "2025-03-01T00:00:00")] {
-    first.report(key, utc(at) + ahead)
-    last.report(key, utc(at) + ahead)
-  }
-
-  (first, last)
-}
+import ./helpers { Tables, day, east_tables, latest_moment, new_year_2024, utc }
 
 test "a table that was eight hours ahead becomes the one that a right clock would have made" {
-  var (first, last) = east(ahead: 8h)
-  expect last.start() == utc("2024-01-01T08:00:00")
-  first.shift(-8h)
-  last.shift(-8h)
+  var east = east_tables(ahead: 8h)
+  expect east.last.start() == utc("2024-01-01T08:00:00")
+  east.shift(-8h)
 
-  expect (first, last) == east()
-  expect first.to_bytes() == east().0.to_bytes() and last.to_bytes() == east().1.to_bytes()
+  right = east_tables()
+  expect east == right
+
+  Tables { first, last } = east
+  expect first.to_bytes() == right.first.to_bytes() and last.to_bytes() == right.last.to_bytes()
   expect last.latest("logo.png") == utc("2026-12-30T12:04:59.999999")
   expect last.newest() == utc("2026-12-30T12:04:59.999999")
   expect last.latest("notes.txt") == utc("2023-12-31T23:59:59.999999")
@@ -35,48 +20,44 @@ test "a table that was eight hours ahead becomes the one that a right clock woul
 }
 
 test "times in a block's newest 80 minutes move exactly, there and back" {
-  var first = FirstSeen.new(64), last = LastSeen.new(64, utc("2024-01-01T00:00:00"))
+  var tables = Tables.new(64, new_year_2024)
   for (key, at) in [("a", "12:01"), ("b", "12:31"), ("c", "13:16")] {
-    first.report(key, utc("2026-12-30T{at}:00"))
-    last.report(key, utc("2026-12-30T{at}:00"))
+    tables.report(key, utc("2026-12-30T{at}:00"))
   }
 
-  was = (first, last)
-  first.shift(5h + 30m)
-  last.shift(5h + 30m)
+  was = copy tables
+  tables.shift(5h + 30m)
   for (key, from, to) in [
     ("a", "17:30", "17:34"),
     ("b", "18:00", "18:04"),
     ("c", "18:45", "18:49"),
   ] {
-    expect first.earliest(key) == utc("2026-12-30T{from}:00")
-    expect last.latest(key) == utc("2026-12-30T{to}:59.999999")
+    expect tables.first.earliest(key) == utc("2026-12-30T{from}:00")
+    expect tables.last.latest(key) == utc("2026-12-30T{to}:59.999999")
   }
 
-  expect last.start() == utc("2024-01-01T05:30:00")
+  expect tables.last.start() == utc("2024-01-01T05:30:00")
 
-  first.shift(-5h - 30m)
-  last.shift(-5h - 30m)
-  expect (first, last) == was
+  tables.shift(-5h - 30m)
+  expect tables == was
 }
 
 test "an offset that isn't a whole number of steps fails, and changes nothing" {
   offset = each(7m, -1us, 5m + 1us)
-  var (first, last) = east()
-  expect first.shift(offset) fails UnevenOffset {}
-  expect last.shift(offset) fails UnevenOffset {}
-  expect (first, last) == east()
+  var east = east_tables()
+  expect east.first.shift(offset) fails UnevenOffset {}
+  expect east.last.shift(offset) fails UnevenOffset {}
+  expect east == east_tables()
 }
 
 test "shifting by zero changes nothing" {
-  var (first, last) = east()
-  first.shift(0s)
-  last.shift(0s)
-  expect (first, last) == east()
+  var east = east_tables()
+  east.shift(0s)
+  expect east == east_tables()
 }
 
 test "a table that was years ahead can be merged once it's shifted" {
-  var west = LastSeen.new(1_000_000, utc("2099-06-01T00:00:00")), seen = east().1
+  var west = LastSeen.new(1_000_000, utc("2099-06-01T00:00:00")), seen = east_tables().last
   west.report("new.txt", utc("2099-12-31T08:00:00"))
   west.shift(-26_663 * day)
   seen.merge(west)
@@ -89,11 +70,10 @@ test "a table that was years ahead can be merged once it's shifted" {
 
 test "an empty table stays empty, and a start at the earliest moment stays there" {
   offset = each(day, -day)
-  var first = FirstSeen.new(64), last = LastSeen.new(64, earliest_moment)
-  first.shift(offset)
-  last.shift(offset)
-  expect first == FirstSeen.new(64) and last == LastSeen.new(64, earliest_moment)
-  expect last.newest() is none and last.latest("logo.png") is none
+  var tables = Tables.new(64, earliest_moment)
+  tables.shift(offset)
+  expect tables == Tables.new(64, earliest_moment)
+  expect tables.last.newest() is none and tables.last.latest("logo.png") is none
 }
 
 test "a time that would pass an end of time becomes that end" {
@@ -114,11 +94,10 @@ test "a start that would pass an end of time becomes that end" {
   expect early.start() == earliest_moment and late.start() == latest_moment
 }
 
-fn told_at(at: Moment) -> (FirstSeen, LastSeen) {
-  var first = FirstSeen.new(64), last = LastSeen.new(64, earliest_moment)
-  first.report("logo.png", at)
-  last.report("logo.png", at)
-  (first, last)
+fn told_at(at: Moment) -> Tables {
+  var tables = Tables.new(64, earliest_moment)
+  tables.report("logo.png", at)
+  tables
 }
 
 test "a report that's shifted past an end of time counts as made there" {
@@ -130,10 +109,9 @@ test "a report that's shifted past an end of time counts as made there" {
     (Moment.epoch(), longest, latest_moment),
   )
 
-  var (first, last) = told_at(at)
-  first.shift(offset)
-  last.shift(offset)
-  expect (first, last) == told_at(end)
+  var tables = told_at(at)
+  tables.shift(offset)
+  expect tables == told_at(end)
 }
 
 test "any error is safely corrected by rounding up for a LastSeen and down for a FirstSeen" (
@@ -141,15 +119,15 @@ test "any error is safely corrected by rounding up for a LastSeen and down for a
   late_by: u32,
 ) {
   offset = each(1us * micros, -7m, 7m)
-  began = utc("2024-01-01T00:00:00")
-  at = began + 1us * late_by
-  var first = FirstSeen.new(64), last = LastSeen.new(64, began - offset)
+  start = new_year_2024
+  at = start + 1us * late_by
+  var first = FirstSeen.new(64), last = LastSeen.new(64, start - offset)
   first.report("logo.png", at - offset)
   last.report("logo.png", at - offset)
 
   last.shift(offset.round_up(5m))
   first.shift(offset.round_down(5m))
-  expect began <= last.start() < began + 5m
+  expect start <= last.start() < start + 5m
   expect last.latest("logo.png") is some(latest) and at <= latest < at + 10m
   expect first.earliest("logo.png") is some(earliest) and at - 10m < earliest <= at
 }
