@@ -1,9 +1,8 @@
 // Compares the tables with a plain list of every report, using only what a user can call.
 
-import lastseen { FirstSeen, LastSeen, Report, earliest_moment }
+import lastseen { ByteCount, FirstSeen, LastSeen, Report, earliest_moment }
 import random
-
-const start = Moment.from_seconds(1_767_225_600)  // The start of 2026
+import ./helpers { Tables, new_year_2026 }
 
 data Sighting { key: Text, at: Moment }
 
@@ -14,29 +13,21 @@ fn sightings(seed: u64, count: Size) -> List<Sighting> {
   spread = 1 << rng.below(58)
   for _ in 0..count {
     offset = 1us * (rng.below(2 * spread) - spread)
-    all.push(Sighting { key: "key {rng.below(50)}", at: start + offset })
+    all.push(Sighting { key: "key {rng.below(50)}", at: new_year_2026 + offset })
   }
 
   all
 }
 
-fn tables_of(
-  reports: [Sighting],
-  size: lastseen.ByteCount,
-  began: Moment = earliest_moment,
-) -> (FirstSeen, LastSeen) {
-  var first = FirstSeen.new(size), last = LastSeen.new(size, began)
-  for report in reports {
-    first.report(report.key, report.at)
-    last.report(report.key, report.at)
-  }
-
-  (first, last)
+fn tables_of(reports: [Sighting], size: ByteCount, start: Moment = earliest_moment) -> Tables {
+  var tables = Tables.new(size, start)
+  for report in reports { tables.report(report.key, report.at) }
+  tables
 }
 
 test "every report lies between its key's bounds, however full the table" (seed: u64, count: u8) {
   reports = sightings(seed, count)
-  (first, last) = tables_of(reports, 128)
+  Tables { first, last } = tables_of(reports, 128)
   for report in reports {
     expect first.earliest(report.key) is some(earliest) and earliest <= report.at
     expect last.latest(report.key) is some(latest) and latest >= report.at
@@ -46,7 +37,7 @@ test "every report lies between its key's bounds, however full the table" (seed:
 
 test "with room to spare, a bound is within five minutes and a seventh of its age" (seed: u64) {
   reports = sightings(seed, 20)
-  (first, last) = tables_of(reports, 64 * 128)
+  Tables { first, last } = tables_of(reports, 64 * 128)
   newest = reports.map(report => report.at).max() else panic("there are reports")
 
   for report in reports {
@@ -76,7 +67,7 @@ test "a batch does what its reports would do one at a time" (seed: u64, count: u
   var first = FirstSeen.new(256), last = LastSeen.new(256, earliest_moment)
   first.report_all(batch)
   last.report_all(batch)
-  expect (first, last) == tables_of(reports, 256)
+  expect Tables { first, last } == tables_of(reports, 256)
 }
 
 test "merged tables equal one that had all of their reports" (seed: u64, a: u8, b: u8) {
@@ -84,25 +75,23 @@ test "merged tables equal one that had all of their reports" (seed: u64, a: u8, 
   ours = sightings(seed, a)
   theirs = sightings(~seed, b)
 
-  var (first, last) = tables_of(ours, 256)
-  (their_first, their_last) = tables_of(theirs, 256)
-  first.merge(their_first)
-  last.merge(their_last)
-  expect (first, last) == tables_of(ours + theirs, 256)
+  var merged = tables_of(ours, 256)
+  merged.merge(tables_of(theirs, 256))
+  expect merged == tables_of(ours + theirs, 256)
 }
 
 test "a start raises each last time to just before it, and does no more" (seed: u64, pick: u8) {
   reports = sightings(seed, 40)
-  began = reports[pick % 40].at + each(-1us, 0us, 1us, 5m)
-  (_, whole) = tables_of(reports, 256)
-  (_, last) = tables_of(reports, 256, began)
+  start = reports[pick % 40].at + each(-1us, 0us, 1us, 5m)
+  whole = tables_of(reports, 256).last
+  last = tables_of(reports, 256, start).last
 
   for id in 0..50 {
     key = "key {id}"
     expect last.latest(key)
-      == if whole.latest(key) is some(at) and at >= began { at } else { began - 1us }
-    for since in reports.map(report => report.at) + [began - 1us, began] {
-      expect last.is_idle_since(key, since) == (since >= began and whole.is_idle_since(key, since))
+      == if whole.latest(key) is some(at) and at >= start { at } else { start - 1us }
+    for since in reports.map(report => report.at) + [start - 1us, start] {
+      expect last.is_idle_since(key, since) == (since >= start and whole.is_idle_since(key, since))
     }
   }
 }
@@ -110,16 +99,16 @@ test "a start raises each last time to just before it, and does no more" (seed: 
 test "the newest time ends the newest report's step, whatever the start" (
   seed: u64,
   count: u8,
-  began: Moment,
+  start: Moment,
 ) {
   reports = sightings(seed, count)
-  (first, last) = tables_of(reports, 64 * 7, began)
+  Tables { first, last } = tables_of(reports, 64 * 7, start)
   expected = reports.map(report => report.at.round_down(5m) + 5m - 1us).max()
   expect first.newest() == expected and last.newest() == expected
 }
 
 test "tables that differ in size, seed or contents aren't equal" {
-  (first, last) = tables_of([Sighting { key: "heron", at: start }], 64)
+  Tables { first, last } = tables_of([Sighting { key: "heron", at: new_year_2026 }], 64)
   expect first != FirstSeen.new(64) and last != LastSeen.new(64, earliest_moment)
 
   (size, seed) = each((128, u64(0)), (64, u64(1)))
@@ -133,15 +122,15 @@ type BlockCount = Int where 1 <= it <= 12
 test "no resize makes a key's history shorter, or changes the start or the newest time" (
   seed: u64,
   count: u8,
-  began: Moment,
+  start: Moment,
   from: BlockCount,
   to: BlockCount,
 ) {
-  (first, last) = tables_of(sightings(seed, count), 64 * from, began)
+  Tables { first, last } = tables_of(sightings(seed, count), 64 * from, start)
   new_first = first.resized(64 * to)
   new_last = last.resized(64 * to)
   expect new_first.newest() == first.newest() and new_last.newest() == last.newest()
-  expect new_last.start() == began
+  expect new_last.start() == start
 
   for id in 0..100 {  // Half of these are never reported.
     key = "key {id}"
@@ -156,7 +145,7 @@ test "growing by a whole multiple changes no key's times" (
   from: BlockCount,
   times: BlockCount,
 ) {
-  (first, last) = tables_of(sightings(seed, count), 64 * from)
+  Tables { first, last } = tables_of(sightings(seed, count), 64 * from)
   new_first = first.resized(64 * from * times)
   new_last = last.resized(64 * from * times)
   for id in 0..100 {
@@ -171,18 +160,16 @@ test "at a size that divides all of its sizes, a table is one that always had th
   base: BlockCount,
   multiples: [BlockCount; 3],
 ) {
-  var (first, last) = tables_of([], 64 * base), all = List<Sighting>()
+  var tables = Tables.new(64 * base), all = List<Sighting>()
   for i, multiple in multiples {
-    first = first.resized(64 * base * multiple)
-    last = last.resized(64 * base * multiple)
+    tables = tables.resized(64 * base * multiple)
     for report in sightings(seed +% u64(i), 30) {
-      first.report(report.key, report.at)
-      last.report(report.key, report.at)
+      tables.report(report.key, report.at)
       all.push(report)
     }
   }
 
-  expect (first.resized(64 * base), last.resized(64 * base)) == tables_of(all, 64 * base)
+  expect tables.resized(64 * base) == tables_of(all, 64 * base)
 }
 
 test "any resize is the same as growing to a common multiple and then shrinking" (
@@ -191,9 +178,8 @@ test "any resize is the same as growing to a common multiple and then shrinking"
   from: BlockCount,
   to: BlockCount,
 ) {
-  (first, last) = tables_of(sightings(seed, count), 64 * from)
-  expect first.resized(64 * to) == first.resized(64 * from * to).resized(64 * to)
-  expect last.resized(64 * to) == last.resized(64 * from * to).resized(64 * to)
+  tables = tables_of(sightings(seed, count), 64 * from)
+  expect tables.resized(64 * to) == tables.resized(64 * from * to).resized(64 * to)
 }
 
 test "resizing and then merging is the same as merging and then resizing" (
@@ -202,73 +188,64 @@ test "resizing and then merging is the same as merging and then resizing" (
   from: BlockCount,
   to: BlockCount,
 ) {
-  var (first, last) = tables_of(sightings(seed, 30), 64 * from, starts[0])
-  (their_first, their_last) = tables_of(sightings(~seed, 30), 64 * from, starts[1])
+  var ours = tables_of(sightings(seed, 30), 64 * from, starts[0])
+  theirs = tables_of(sightings(~seed, 30), 64 * from, starts[1])
 
-  var new_first = first.resized(64 * to), new_last = last.resized(64 * to)
-  new_first.merge(their_first.resized(64 * to))
-  new_last.merge(their_last.resized(64 * to))
+  var resized_first = ours.resized(64 * to)
+  resized_first.merge(theirs.resized(64 * to))
 
-  first.merge(their_first)
-  last.merge(their_last)
-  expect new_first == first.resized(64 * to) and new_last == last.resized(64 * to)
+  ours.merge(theirs)
+  expect resized_first == ours.resized(64 * to)
 }
 
 test "a merge across sizes is the same as resizing the other table and merging that" (
   seed: u64,
   starts: [Moment; 2],
-  ours: BlockCount,
-  theirs: BlockCount,
+  our_blocks: BlockCount,
+  their_blocks: BlockCount,
 ) {
-  var (first, last) = tables_of(sightings(seed, 30), 64 * ours, starts[0])
-  (their_first, their_last) = tables_of(sightings(~seed, 30), 64 * theirs, starts[1])
+  var ours = tables_of(sightings(seed, 30), 64 * our_blocks, starts[0])
+  theirs = tables_of(sightings(~seed, 30), 64 * their_blocks, starts[1])
 
-  var expected_first = their_first.resized(64 * ours), expected_last = their_last.resized(64 * ours)
-  expected_first.merge(first)
-  expected_last.merge(last)
+  var expected = theirs.resized(64 * our_blocks)
+  expected.merge(ours)
 
-  first.merge_any_size(their_first)
-  last.merge_any_size(their_last)
-  expect first == expected_first and last == expected_last
+  ours.merge_any_size(theirs)
+  expect ours == expected
 }
 
-// Either a report, or the merge of another server's table.
-type Step = report(Sighting) | merge(Server)
-data Server { seed: u64, blocks: BlockCount, began: Moment }
+type Event = report(Sighting) | merge(OtherTables)
 
-fn tables_after(steps: [Step], size: lastseen.ByteCount) -> (FirstSeen, LastSeen) {
-  var (first, last) = tables_of([], size)
-  for step in steps {
-    match step {
-      :report(report) => {
-        first.report(report.key, report.at)
-        last.report(report.key, report.at)
-      }
-      :merge(other) => {
-        theirs = tables_of(sightings(other.seed, 10), 64 * other.blocks, other.began)
-        first.merge_any_size(theirs.0)
-        last.merge_any_size(theirs.1)
-      }
+// The seed chooses their sightings.
+data OtherTables { seed: u64, blocks: BlockCount, start: Moment }
+
+fn tables_after(events: [Event], size: ByteCount) -> Tables {
+  var tables = Tables.new(size)
+  for event in events {
+    match event {
+      :report(report) => tables.report(report.key, report.at)
+      :merge(other) =>
+        tables.merge_any_size(tables_of(sightings(other.seed, 10), 64 * other.blocks, other.start))
     }
   }
 
-  (first, last)
+  tables
 }
 
 test "the order of reports and of merges across sizes changes no table" (
   seed: u64,
   blocks: BlockCount,
-  servers: [Server; 3],
+  others: [OtherTables; 3],
 ) {
-  steps = sightings(seed, 20).map(report => Step.report(report))
-    + servers.map(server => Step.merge(server))
-  var shuffled = steps + steps, rng = random.new(seed)
+  events = sightings(seed, 20).map(report => Event.report(report))
+    + others.map(other => Event.merge(other))
+  var shuffled = events + events, rng = random.new(seed)
   rng.shuffle(edit shuffled)
-  expect tables_after(shuffled, 64 * blocks) == tables_after(steps, 64 * blocks)
+  expect tables_after(shuffled, 64 * blocks) == tables_after(events, 64 * blocks)
 }
 
-fn shares_of(tables: (FirstSeen, LastSeen), moment: Moment) -> [Int; 2] {
-  [tables.0.hidden_share(moment), tables.1.hidden_share(moment)]
+fn shares_of(tables: Tables, moment: Moment) -> [Int; 2] {
+  [tables.first.hidden_share(moment), tables.last.hidden_share(moment)]
 }
 
 test "no report, merge or resize lowers a hidden share, and growing by a multiple keeps it" (
@@ -281,11 +258,10 @@ test "no report, merge or resize lowers a hidden share, and growing by a multipl
   theirs = tables_of(reports[30..], 64 * to)
 
   var merged = copy ours
-  merged.0.merge_any_size(theirs.0)
-  merged.1.merge_any_size(theirs.1)
+  merged.merge_any_size(theirs)
   told = tables_of(reports[..31], 64 * from)
-  resized = (ours.0.resized(64 * to), ours.1.resized(64 * to))
-  grown = (ours.0.resized(64 * from * to), ours.1.resized(64 * from * to))
+  resized = ours.resized(64 * to)
+  grown = ours.resized(64 * from * to)
 
   for report in reports {
     expect shares_of(grown, report.at) == shares_of(ours, report.at)
@@ -302,7 +278,7 @@ test "a hidden share is zero just beyond the furthest time that a key has" (
   blocks: BlockCount,
 ) {
   reports = sightings(seed, 20)
-  (first, last) = tables_of(reports, 64 * blocks)
+  Tables { first, last } = tables_of(reports, 64 * blocks)
   oldest = reports.filter_map(report => first.earliest(report.key)).min() else panic("there's one")
   newest = reports.filter_map(report => last.latest(report.key)).max() else panic("there's one")
   expect first.hidden_share(oldest) == 0 and first.hidden_share(oldest + 1us) > 0
@@ -320,31 +296,32 @@ fn moved(reports: [Sighting], offset: Duration) -> List<Sighting> {
   reports.map(report => Sighting { key: report.key, at: report.at + offset })
 }
 
-fn shifted(take tables: (FirstSeen, LastSeen), offset: Duration) -> (FirstSeen, LastSeen) {
-  var (first, last) = tables
-  first.shift(offset)
-  last.shift(offset)
-  (first, last)
+fn shifted(take tables: Tables, offset: Duration) -> Tables {
+  tables.shift(offset)
+  tables
 }
 
 test "a shifted table is one that was told of each report, and each time it gave, moved" (
   seed: u64,
   count: u8,
   blocks: BlockCount,
-  began: Moment,
+  start: Moment,
 ) {
   reports = sightings(seed, count)
   offset = offset_from(seed)
-  (first, last) = tables_of(reports, 64 * blocks)
+  Tables { first, last } = tables_of(reports, 64 * blocks)
 
-  new_start = if began == earliest_moment { began } else { began + offset }
-  var (new_first, new_last) = tables_of(moved(reports, offset), 64 * blocks, new_start)
+  new_start = if start == earliest_moment { start } else { start + offset }
+  var expected = tables_of(moved(reports, offset), 64 * blocks, new_start)
   for report in reports {
-    new_first.report(report.key, (first.earliest(report.key) else panic("it has one")) + offset)
-    new_last.report(report.key, (last.latest(report.key) else panic("it has one")) + offset)
+    expected.first.report(
+      report.key,
+      (first.earliest(report.key) else panic("it has one")) + offset,
+    )
+    expected.last.report(report.key, (last.latest(report.key) else panic("it has one")) + offset)
   }
 
-  expect shifted(tables_of(reports, 64 * blocks, began), offset) == (new_first, new_last)
+  expect shifted(tables_of(reports, 64 * blocks, start), offset) == expected
 }
 
 test "if all reports are within 80 minutes, a shift rounds none of them" (
@@ -353,7 +330,7 @@ test "if all reports are within 80 minutes, a shift rounds none of them" (
 ) {
   var rng = random.new(seed), reports = List<Sighting>()
   for id in 0..50 {
-    reports.push(Sighting { key: "key {id}", at: start + 1s * rng.below(80 * 60) })
+    reports.push(Sighting { key: "key {id}", at: new_year_2026 + 1s * rng.below(80 * 60) })
   }
 
   offset = offset_from(seed)
@@ -365,25 +342,18 @@ test "answers stay safe through shifts, with reports, merges, resizes and saves 
   seed: u64,
   sizes: [BlockCount; 4],
 ) {
-  var (first, last) = tables_of([], 64), all = List<Sighting>()
+  var tables = Tables.new(64), all = List<Sighting>()
   for i, blocks in sizes {
     reports = sightings(seed +% u64(i), 20)
-    for report in reports[..10] {
-      first.report(report.key, report.at)
-      last.report(report.key, report.at)
-    }
-
-    theirs = tables_of(reports[10..], 128)
-    first.merge_any_size(theirs.0)
-    last.merge_any_size(theirs.1)
+    for report in reports[..10] { tables.report(report.key, report.at) }
+    tables.merge_any_size(tables_of(reports[10..], 128))
 
     offset = offset_from(seed +% u64(i))
-    first.shift(offset)
-    last.shift(offset)
+    tables.shift(offset)
     all = moved(all + reports, offset)
-    first = FirstSeen.from_bytes(first.to_bytes()).resized(64 * blocks)
-    last = LastSeen.from_bytes(last.to_bytes()).resized(64 * blocks)
+    tables = tables.saved_and_loaded().resized(64 * blocks)
 
+    Tables { first, last } = tables
     newest = all.map(report => report.at).max() else panic("there are reports")
     expect last.newest() is some(at) and 0us <= at - newest < 5m and first.newest() == at
     for report in all {
@@ -398,15 +368,15 @@ test "once its reports are corrected, a table has its true start, and no key is 
   seed: u64,
   count: u8,
   blocks: BlockCount,
-  began: Moment,
+  start: Moment,
 ) {
   reports = sightings(seed, count)
   offset = offset_from(seed)
-  var (_, last) = tables_of(reports, 64 * blocks, began)
+  var last = tables_of(reports, 64 * blocks, start).last
   last.shift_reports(offset)
 
-  expect last.start() == began
-  expect began == earliest_moment or not last.is_idle_since("unreported", began - 1us)
+  expect last.start() == start
+  expect start == earliest_moment or not last.is_idle_since("unreported", start - 1us)
   for report in moved(reports, offset) { expect not last.is_idle_since(report.key, report.at) }
 }
 
@@ -414,14 +384,14 @@ test "shifting just the reports is the same as shifting them, and then giving th
   seed: u64,
   count: u8,
   blocks: BlockCount,
-  began: Moment,
+  start: Moment,
 ) {
   reports = sightings(seed, count)
   offset = offset_from(seed)
-  var (_, last) = tables_of(reports, 64 * blocks, began)
+  var last = tables_of(reports, 64 * blocks, start).last
   last.shift_reports(offset)
 
-  var (_, expected) = shifted(tables_of(reports, 64 * blocks), offset)
-  expected.merge(LastSeen.new(64 * blocks, began))
+  var expected = shifted(tables_of(reports, 64 * blocks), offset).last
+  expected.merge(LastSeen.new(64 * blocks, start))
   expect last == expected and last.to_bytes() == expected.to_bytes()
 }
