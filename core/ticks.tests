@@ -8,10 +8,9 @@ test "a tick is five minutes, on either side of 1970" {
 }
 
 test "the first and last Moments have ticks" {
-  first = Moment.checked_from_micros(-(1 << 59)) else panic("it's in range")
-  last = Moment.checked_from_micros(1 << 59) else panic("it's in range")
-  expect start_of(containing(first)) == first and start_of(0) == first
-  expect end_of(containing(last)) == last and end_of(0xffff_ffff) == last
+  expect earliest_moment.micros() == -(1 << 59) and latest_moment.micros() == 1 << 59
+  expect start_of(containing(earliest_moment)) == earliest_moment and start_of(0) == earliest_moment
+  expect end_of(containing(latest_moment)) == latest_moment and end_of(0xffff_ffff) == latest_moment
 }
 
 test steps_in {

@@ -3,8 +3,7 @@
 
 import codec
 import lastseen { FirstSeen, LastSeen, earliest_moment }
-
-const start = Moment.from_seconds(1_767_225_600)  // The start of 2026
+import ./helpers { Tables, new_year_2026, utc }
 
 const saved_first: [u8] = embed "golden/first_seen.bin"
 const saved_last: [u8] = embed "golden/last_seen.bin"
@@ -19,7 +18,9 @@ fn key_of(id: Size) -> Text {
 }
 
 // Each key was seen twice. The times are from minutes to decades old, and on both sides of 1970.
-fn times_of(id: Size) -> [Moment; 2] { [start - 32m * (id * id * id), start - 7m * (id * id)] }
+fn times_of(id: Size) -> [Moment; 2] {
+  [new_year_2026 - 32m * (id * id * id), new_year_2026 - 7m * (id * id)]
+}
 
 test "tables saved by the first version still bound every key that they saw" {
   first = FirstSeen.from_bytes(saved_first)
@@ -32,20 +33,17 @@ test "tables saved by the first version still bound every key that they saw" {
   }
 }
 
-fn tables_from(began: Moment) -> (FirstSeen, LastSeen) {
-  var first = FirstSeen.new(size, seed), last = LastSeen.new(size, began, seed)
+fn tables_from(start: Moment) -> Tables {
+  var tables = Tables.new(size, start, seed)
   for id in 0..key_count {
-    for at in times_of(id) {
-      first.report(key_of(id), at)
-      last.report(key_of(id), at)
-    }
+    for at in times_of(id) { tables.report(key_of(id), at) }
   }
 
-  (first, last)
+  tables
 }
 
 test "the same reports are still saved as the same bytes" {
-  (first, last) = tables_from(earliest_moment)
+  Tables { first, last } = tables_from(earliest_moment)
   expect first.to_bytes() == saved_first and last.to_bytes() == saved_last
   expect FirstSeen.from_bytes(saved_first) == first and LastSeen.from_bytes(saved_last) == last
 }
@@ -55,15 +53,15 @@ test "a LastSeen that the first version saved starts at the earliest Moment" {
 }
 
 test "tables saved by the first version know their newest time" {
-  expect LastSeen.from_bytes(saved_last).newest() == start + 5m - 1us
-  expect FirstSeen.from_bytes(saved_first).newest() == start + 5m - 1us
+  expect LastSeen.from_bytes(saved_last).newest() == new_year_2026 + 5m - 1us
+  expect FirstSeen.from_bytes(saved_first).newest() == new_year_2026 + 5m - 1us
 }
 
 test "an old saved table gets its true start from a merge with an empty one" {
-  june = Moment.from_seconds(1_780_272_000)  // 2026-06-01
+  june = utc("2026-06-01T00:00:00")
   var last = LastSeen.from_bytes(saved_last)
   last.merge(LastSeen.new(last.size_in_bytes(), june, last.seed()))
-  expect last.start() == june and last == tables_from(june).1
+  expect last.start() == june and last == tables_from(june).last
 }
 
 test "tables saved by the first version can be grown, and shrunk back to the same bytes" {
@@ -90,9 +88,9 @@ test "a table with a start is still saved as the same bytes, and they still mean
     (1 << 59, "1f0000000000000008c1f748e0"),
   )
 
-  began = Moment.checked_from_micros(micros) else panic("it's in range")
+  start = Moment.checked_from_micros(micros) else panic("it's in range")
   saved = concat([saved_last[..saved_last.size - 4], codec.from_hex(ending) else panic("it's hex")])
-  (_, last) = tables_from(began)
+  last = tables_from(start).last
   expect last.to_bytes() == saved and LastSeen.from_bytes(saved) == last
   expect FirstSeen.from_bytes(saved) fails :wrong_kind
   for data in damaged_copies(saved) { expect LastSeen.from_bytes(data) fails :damaged }

@@ -1,9 +1,7 @@
 // Checks what README.md says about keys that hide each other by sharing cells.
 
 import lastseen { FirstSeen, LastSeen, earliest_moment }
-
-const day = 24h
-const start = Moment.from_seconds(1_767_225_600)  // The start of 2026
+import ./helpers { Tables, day, new_year_2026 }
 
 type Kind = first_seen | last_seen
 
@@ -22,15 +20,17 @@ fn hidden_keys(kind: Kind, shape: Shape, count: Size, bytes_per_key: Size, seed:
   match kind {
     :first_seen => {
       var seen = FirstSeen.new(busy.size * bytes_per_key, seed)
-      for key in quiet { seen.report(key, start) }
-      for key in busy { seen.report(key, start - 365 * day) }
-      ids.filter(id => seen.earliest(quiet[id]) is some(first) and first < start - 180 * day)
+      for key in quiet { seen.report(key, new_year_2026) }
+      for key in busy { seen.report(key, new_year_2026 - 365 * day) }
+      ids.filter(
+        id => seen.earliest(quiet[id]) is some(first) and first < new_year_2026 - 180 * day
+      )
     }
     :last_seen => {
       var seen = LastSeen.new(busy.size * bytes_per_key, earliest_moment, seed)
-      for key in quiet { seen.report(key, start) }
-      for key in busy { seen.report(key, start + 365 * day) }
-      ids.filter(id => not seen.is_idle_since(quiet[id], start + 180 * day))
+      for key in quiet { seen.report(key, new_year_2026) }
+      for key in busy { seen.report(key, new_year_2026 + 365 * day) }
+      ids.filter(id => not seen.is_idle_since(quiet[id], new_year_2026 + 180 * day))
     }
   }
 }
@@ -53,9 +53,8 @@ test "changing any one bit of the seed hides different keys" {
 
 test "keys that differ by one bit, or only in length, are told apart" {
   key = List.filled_by(each(1, 8, 17, 33, 300), i => u8(i % 251))
-  var first = FirstSeen.new(1 << 16), last = LastSeen.new(1 << 16, earliest_moment)
-  first.report(key, start)
-  last.report(key, start)
+  var tables = Tables.new(1 << 16)
+  tables.report(key, new_year_2026)
 
   var others = List.filled_by(key.size, size => copy key[..size])
   others.push(key + [0])
@@ -68,6 +67,6 @@ test "keys that differ by one bit, or only in length, are told apart" {
   }
 
   for other in others {
-    expect first.earliest(other) is none and last.latest(other) is none
+    expect tables.first.earliest(other) is none and tables.last.latest(other) is none
   }
 }

@@ -1,9 +1,7 @@
 // Checks the newest time, which shows a broken clock before its table is merged.
 
-import lastseen { FirstSeen, LastSeen, earliest_moment }
-import time
-
-fn utc(text: Str) -> Moment { time.parse("{text}Z") else panic("it's a time") }
+import lastseen { FirstSeen, earliest_moment }
+import ./helpers { Tables, latest_moment, utc }
 
 test "a FirstSeen's newest time covers a report that no first time shows, and merged ones" {
   var good = FirstSeen.new(1_000_000), broken = FirstSeen.new(1_000_000)
@@ -22,14 +20,11 @@ test "a FirstSeen's newest time covers a report that no first time shows, and me
 }
 
 test "a report at either end of time gives a newest time" {
-  var first = FirstSeen.new(1_000_000), last = LastSeen.new(1_000_000, Moment.epoch())
-  first.report("logo.png", earliest_moment)
-  last.report("logo.png", earliest_moment)
+  var tables = Tables.new(1_000_000, Moment.epoch())
+  tables.report("logo.png", earliest_moment)
   step_end = earliest_moment + 3_423_487us  // The earliest Moment's step began before it.
-  expect first.newest() == step_end and last.newest() == step_end
+  expect tables.first.newest() == step_end and tables.last.newest() == step_end
 
-  dusk = Moment.checked_from_micros(1 << 59) else panic("it's in range")
-  first.report("logo.png", dusk)
-  last.report("logo.png", dusk)
-  expect first.newest() == dusk and last.newest() == dusk
+  tables.report("logo.png", latest_moment)
+  expect tables.first.newest() == latest_moment and tables.last.newest() == latest_moment
 }

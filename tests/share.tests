@@ -1,20 +1,16 @@
 // Checks the hidden share, which shows when a table needs to grow.
 
 import lastseen { FirstSeen, LastSeen, Report, earliest_moment }
-import time
-
-const start = Moment.from_seconds(1_704_067_200)  // The start of 2024
-
-fn utc(text: Str) -> Moment { time.parse("{text}Z") else panic("it's a time") }
+import ./helpers { latest_moment, new_year_2024, new_year_2026, utc }
 
 test "an empty LastSeen hides every key before its start, and none from then on" {
-  began = start + each(0s, 150s)
-  seen = LastSeen.new(64, began)
-  expect seen.hidden_share(began) == 0 and seen.hidden_share(began - 1us) == 1_000_000
+  start = new_year_2024 + each(0s, 150s)
+  seen = LastSeen.new(64, start)
+  expect seen.hidden_share(start) == 0 and seen.hidden_share(start - 1us) == 1_000_000
 }
 
 fn last_with_logo(size: lastseen.ByteCount) -> LastSeen {
-  var seen = LastSeen.new(size, start)
+  var seen = LastSeen.new(size, new_year_2024)
   seen.report("logo.png", utc("2026-12-30T12:01:00"))
   seen
 }
@@ -38,17 +34,16 @@ test "a FirstSeen hides a place from just after its report's step begins" {
 }
 
 test "a share can be asked for at either end of time" {
-  dusk = Moment.checked_from_micros(1 << 59) else panic("it's in range")
   var first = FirstSeen.new(64), last = LastSeen.new(64, earliest_moment)
-  expect first.hidden_share(dusk) == 0 and last.hidden_share(earliest_moment) == 0
+  expect first.hidden_share(latest_moment) == 0 and last.hidden_share(earliest_moment) == 0
 
   first.report("logo.png", earliest_moment)
   last.report("logo.png", earliest_moment)
   expect first.hidden_share(earliest_moment) == 0 and last.hidden_share(earliest_moment) == 20
-  expect first.hidden_share(earliest_moment + 1us) == 20 and last.hidden_share(dusk) == 0
+  expect first.hidden_share(earliest_moment + 1us) == 20 and last.hidden_share(latest_moment) == 0
 
-  last.report("logo.png", dusk)
-  expect first.hidden_share(dusk) == 20 and last.hidden_share(dusk) == 20
+  last.report("logo.png", latest_moment)
+  expect first.hidden_share(latest_moment) == 20 and last.hidden_share(latest_moment) == 20
 }
 
 fn keys(prefix: Str, count: Size) -> List<Text> { List.filled_by(count, id => "{prefix}/{id}") }
@@ -57,11 +52,11 @@ fn all_at(names: [Text], at: Moment) -> List<Report> { names.map(key => Report {
 
 test "a grown LastSeen recovers once its older reports have aged" {
   hot = keys("hot", 80_000)
-  january = utc("2026-01-01T00:00:00")
-  var small = LastSeen.new(160_000, start)
-  small.report_all(all_at(hot, january))
+  var small = LastSeen.new(160_000, new_year_2024)
+  small.report_all(all_at(hot, new_year_2026))
   var grown = small.resized(640_000)
-  expect small.hidden_share(january) == 616_490 and grown.hidden_share(january) == 616_490
+  expect small.hidden_share(new_year_2026) == 616_490
+    and grown.hidden_share(new_year_2026) == 616_490
 
   small.report_all(all_at(hot, utc("2026-12-30T00:00:00")))
   grown.report_all(all_at(hot, utc("2026-12-30T00:00:00")))
@@ -76,7 +71,7 @@ test "a grown LastSeen recovers once its older reports have aged" {
 test "a grown FirstSeen never recovers" {
   hot = keys("hot", 80_000)
   var small = FirstSeen.new(160_000)
-  small.report_all(all_at(hot, utc("2026-01-01T00:00:00")))
+  small.report_all(all_at(hot, new_year_2026))
   var grown = small.resized(640_000)
 
   small.report_all(all_at(hot, utc("2026-12-30T00:00:00")))
@@ -87,12 +82,12 @@ test "a grown FirstSeen never recovers" {
 
 // 80,000 keys are active, in a table that has this many bytes for each.
 fn last_with_bytes_per_key(bytes: Size) -> LastSeen {
-  var seen = LastSeen.new(80_000 * bytes, start)
-  seen.report_all(all_at(keys("hot", 80_000), start))
+  var seen = LastSeen.new(80_000 * bytes, new_year_2024)
+  seen.report_all(all_at(keys("hot", 80_000), new_year_2024))
   seen
 }
 
-fn percent_hidden(seen: LastSeen) -> Int { (seen.hidden_share(start) + 5000) / 10_000 }
+fn percent_hidden(seen: LastSeen) -> Int { (seen.hidden_share(new_year_2024) + 5000) / 10_000 }
 
 test "the README's shares are those of tables that are 2, 4 and 8 times too small" {
   (bytes, percent) = each((8, 4), (4, 21), (2, 62), (1, 95))
@@ -106,7 +101,7 @@ test "growing by one block takes the share from 4% to 21%" {
 
 // Returns a table of 1,000,000 bytes that has 50,000 active keys.
 fn busy_table() -> LastSeen {
-  var seen = LastSeen.new(1_000_000, start)
+  var seen = LastSeen.new(1_000_000, new_year_2024)
   for id in 0..50_000 { seen.report("k{id}", utc("2027-01-01T00:00:00")) }
   seen
 }
@@ -122,7 +117,7 @@ fn swap_tables(edit ours: LastSeen, edit theirs: LastSeen, rounds: Size) {
 
 test "merging one way between sizes that don't divide each other only loses the first time" {
   ours = busy_table()
-  var theirs = LastSeen.new(1_500_000, start)
+  var theirs = LastSeen.new(1_500_000, new_year_2024)
   theirs.merge_any_size(ours)
   expect july_share(ours) == 3820 and july_share(theirs) == 17_043
 
@@ -132,7 +127,7 @@ test "merging one way between sizes that don't divide each other only loses the 
 }
 
 test "merging both ways between such sizes loses more with every round" {
-  var ours = busy_table(), theirs = LastSeen.new(1_500_000, start)
+  var ours = busy_table(), theirs = LastSeen.new(1_500_000, new_year_2024)
   swap_tables(edit ours, edit theirs, rounds: 1)
   expect july_share(ours) == 66_127
 
@@ -146,8 +141,8 @@ test "merging both ways between such sizes loses more with every round" {
 }
 
 test "merging both ways through a third table loses more too, though both sizes divide its own" {
-  var ours = busy_table(), theirs = LastSeen.new(1_200_000, start)
-  var all = LastSeen.new(6_000_000, start)
+  var ours = busy_table(), theirs = LastSeen.new(1_200_000, new_year_2024)
+  var all = LastSeen.new(6_000_000, new_year_2024)
   for _ in 0..3 {
     was = july_share(ours)
     all.merge_any_size(ours)
@@ -158,14 +153,14 @@ test "merging both ways through a third table loses more too, though both sizes 
 }
 
 test "merging both ways between sizes that divide each other leaves the smaller table as it was" {
-  var ours = busy_table(), theirs = LastSeen.new(2_000_000, start)
+  var ours = busy_table(), theirs = LastSeen.new(2_000_000, new_year_2024)
   swap_tables(edit ours, edit theirs, rounds: 10)
   expect july_share(ours) == 3820 and july_share(theirs) == 3820 and ours == busy_table()
 }
 
 test "a resize or a merge across sizes spreads one report to more blocks" {
   at = utc("2026-12-30T12:01:00")
-  var ours = last_with_logo(640), theirs = LastSeen.new(704, start)
+  var ours = last_with_logo(640), theirs = LastSeen.new(704, new_year_2024)
 
   // A place in a tenth of the blocks is 2 millionths, and one in every block is 20.
   expect ours.hidden_share(at) == 2 and ours.resized(6400).hidden_share(at) == 2

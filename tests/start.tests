@@ -1,13 +1,10 @@
 // Checks that a LastSeen says nothing about the time before it began.
 
 import lastseen { FirstSeen, LastSeen, Report, earliest_moment }
-import time
+import ./helpers { day, latest_moment, new_year_2024, utc }
 
-const day = 24h
-const christmas = Moment.from_seconds(1_798_156_800)  // 2026-12-25
-const july = christmas - 173 * day                    // 2026-07-05
-
-fn utc(text: Str) -> Moment { time.parse("{text}Z") else panic("it's a time") }
+const christmas = utc("2026-12-25T00:00:00")
+const july = utc("2026-07-05T00:00:00")
 
 test "a table that's a week old calls no key idle for 180 days" {
   now = christmas + 7 * day
@@ -24,9 +21,9 @@ test "a table that's a week old calls no key idle for 180 days" {
 }
 
 // All that a server saw, including what came before it began to record.
-data Server { start: Moment, sightings: List<(u8, Moment)> }
+data History { start: Moment, sightings: List<(u8, Moment)> }
 
-fn Server.table(self, size: lastseen.ByteCount = 64) -> LastSeen {
+fn History.table(self, size: lastseen.ByteCount = 64) -> LastSeen {
   var seen = LastSeen.new(size, @start)
   for (key, at) in @sightings {
     if at >= @start { seen.report([key], at) }
@@ -36,14 +33,14 @@ fn Server.table(self, size: lastseen.ByteCount = 64) -> LastSeen {
 }
 
 test "no key is idle since any server saw it, recorded or not" (
-  ours: Server,
-  others: List<Server>,
+  ours: History,
+  others: List<History>,
 ) {
   var seen = ours.table()
   for other in others { seen.merge(LastSeen.from_bytes(other.table().to_bytes())) }
 
-  for server in [ours] + others {
-    for (key, at) in server.sightings {
+  for history in [ours] + others {
+    for (key, at) in history.sightings {
       expect not seen.is_idle_since([key], at)
       expect seen.latest([key]) is some(latest) and latest >= at
     }
@@ -51,14 +48,14 @@ test "no key is idle since any server saw it, recorded or not" (
 }
 
 test "no key is idle since any server saw it, when their tables differ in size" (
-  ours: Server,
-  others: List<(Server, u8)>,
+  ours: History,
+  others: List<(History, u8)>,
 ) {
   var seen = ours.table(64 * 3)
   for (other, blocks) in others { seen.merge_any_size(other.table(64 * (1 + Int(blocks) % 8))) }
 
-  for server in [ours] + others.map(((other, _)) => other) {
-    for (key, at) in server.sightings { expect not seen.is_idle_since([key], at) }
+  for history in [ours] + others.map(((other, _)) => other) {
+    for (key, at) in history.sightings { expect not seen.is_idle_since([key], at) }
   }
 }
 
@@ -100,27 +97,27 @@ test "a report from before the start leaves its key's last time just before the 
   expect seen.newest() == seen.latest("logo.png")
 }
 
-fn east_table() -> LastSeen {
-  var east = LastSeen.new(1_000_000, utc("2024-01-01T00:00:00"))
+fn with_old_key() -> LastSeen {
+  var east = LastSeen.new(1_000_000, new_year_2024)
   east.report("old.txt", utc("2025-03-01T00:00:00"))
   east
 }
 
 test "a merge gives the later start, whichever table has it" {
-  var east = east_table(), west = LastSeen.new(1_000_000, christmas)
+  var east = with_old_key(), west = LastSeen.new(1_000_000, christmas)
   expect east.is_idle_since("old.txt", july)
 
   east.merge(west)
-  west.merge(east_table())
+  west.merge(with_old_key())
   expect east == west and east.start() == christmas
   expect not east.is_idle_since("old.txt", july)
 }
 
 test "a merge that fails leaves the start alone" {
-  var east = east_table()
+  var east = with_old_key()
   expect east.merge(LastSeen.new(1_000_000, christmas, seed: 1)) fails :different_seeds
   expect east.merge(LastSeen.new(64, christmas)) fails :different_sizes
-  expect east == east_table() and east.start() == utc("2024-01-01T00:00:00")
+  expect east == with_old_key() and east.start() == new_year_2024
 }
 
 test "a table can start at either end of time" {
@@ -128,7 +125,7 @@ test "a table can start at either end of time" {
   expect whole.latest("heron") is none and whole.is_idle_since("heron", earliest_moment)
   expect LastSeen.new(64, earliest_moment + 1us).latest("heron") == earliest_moment
 
-  dusk = Moment.checked_from_micros(1 << 59) else panic("it's in range")
-  last = LastSeen.new(1_000_000, dusk)
-  expect last.is_idle_since("heron", dusk) and not last.is_idle_since("heron", dusk - 1us)
+  last = LastSeen.new(1_000_000, latest_moment)
+  expect last.is_idle_since("heron", latest_moment)
+    and not last.is_idle_since("heron", latest_moment - 1us)
 }
