@@ -30,6 +30,8 @@ run() {
 check() {
   run "$1" "$2"
   cp "$library/test/readme/$2.tests.in" "$2/main.tests"
+  sed 's#^import lastseen#import local/lastseen#' "$library/tests/helpers.tests" \
+    > "$2/helpers.tests"
   stet test --thorough "$2"
 }
 

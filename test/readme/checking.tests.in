@@ -1,23 +1,14 @@
 // Tests the README's check before a merge.
 
-import time
+import ./helpers { Tables, utc }
 
 const today = utc("2027-01-01T00:00:00")
 const yesterday = utc("2026-12-31T00:00:00")
-const began = utc("2023-01-01T00:00:00")
 
-fn utc(text: Str) -> Moment { time.parse("{text}Z") else panic("it's a time") }
-
-data Tables { first: FirstSeen, last: LastSeen }
-
-fn told_at(times: [Moment], start: Moment = began) -> Tables {
-  var first = FirstSeen.new(1_000_000), last = LastSeen.new(1_000_000, start)
-  for at in times {
-    first.report("logo.png", at)
-    last.report("logo.png", at)
-  }
-
-  Tables { first, last }
+fn told_at(times: [Moment], start: Moment = utc("2023-01-01T00:00:00")) -> Tables {
+  var tables = Tables.new(1_000_000, start)
+  for at in times { tables.report("logo.png", at) }
+  tables
 }
 
 // Whether a table passes the check. One that does must be merged, and one that doesn't mustn't be.
@@ -44,15 +35,17 @@ fn first_passes(other: FirstSeen) -> Bool {
   true
 }
 
-fn Tables.both_pass(self) -> Bool { first_passes(@first) and last_passes(@last) }
+fn both_pass(tables: Tables) -> Bool { first_passes(tables.first) and last_passes(tables.last) }
 
-fn Tables.neither_passes(self) -> Bool { not first_passes(@first) and not last_passes(@last) }
+fn neither_passes(tables: Tables) -> Bool {
+  not first_passes(tables.first) and not last_passes(tables.last)
+}
 
 test "a report from the future is refused" {
-  expect told_at([today]).both_pass()
+  expect both_pass(told_at([today]))
 
   at = each(today + 5m, utc("2027-01-02T00:00:00"))
-  expect told_at([at]).neither_passes() and told_at([today, at]).neither_passes()
+  expect neither_passes(told_at([at])) and neither_passes(told_at([today, at]))
 }
 
 test "a start in the future is refused" {
@@ -62,40 +55,39 @@ test "a start in the future is refused" {
 
 test "a table from a clock that's a year behind is refused, until it's shifted" {
   var tables = told_at([utc("2025-12-31T12:01:00")])
-  expect tables.neither_passes()
+  expect neither_passes(tables)
 
-  tables.first.shift(365 * day)
-  tables.last.shift(365 * day)
-  expect tables.both_pass()
+  tables.shift(365 * day)
+  expect both_pass(tables)
 }
 
 test "a table needs a report since the moment from which its server is known to have been used" {
-  expect told_at([]).neither_passes()
-  expect told_at([utc("2026-12-30T23:59:00")]).neither_passes()
-  expect told_at([yesterday]).both_pass()
+  expect neither_passes(told_at([]))
+  expect neither_passes(told_at([utc("2026-12-30T23:59:00")]))
+  expect both_pass(told_at([yesterday]))
 }
 
 test "the check misses a clock that was behind by less than the margin, or for only a while" {
-  expect told_at([today - 23h]).both_pass()
-  expect told_at([Moment.epoch(), today]).both_pass()
+  expect both_pass(told_at([today - 23h]))
+  expect both_pass(told_at([Moment.epoch(), today]))
 }
 
-// A server whose uses were some seconds before today, and whose clock is some seconds behind.
-data Server { ages: List<u32>, behind: u32 }
+// How many seconds before today a server was used, and how many its clock is behind.
+data Usage { ages: List<u32>, behind: u32 }
 
-fn Server.uses(self) -> List<Moment> { @ages.map(age => today - 1s * age) }
+fn Usage.uses(self) -> List<Moment> { @ages.map(age => today - 1s * age) }
 
 test "no slow clock that passes makes a key look idler by more than the margin and a step" (
-  server: Server,
+  usage: Usage,
 ) {
   margin = today - yesterday
-  other = told_at(server.uses().map(at => at - 1s * server.behind), lastseen.earliest_moment)
+  other = told_at(usage.uses().map(at => at - 1s * usage.behind), lastseen.earliest_moment)
   expect first_passes(other.first) == last_passes(other.last)
   if not last_passes(other.last) { return }
 
-  for at in server.uses() { expect not other.last.is_idle_since("logo.png", at - margin - 5m) }
+  for at in usage.uses() { expect not other.last.is_idle_since("logo.png", at - margin - 5m) }
 }
 
-test "a right clock passes, if its server was used since that moment" (server: Server, age: u32) {
-  expect told_at(server.uses() + [today - 1s * (age % 86_401)]).both_pass()
+test "a right clock passes, if its server was used since that moment" (usage: Usage, age: u32) {
+  expect both_pass(told_at(usage.uses() + [today - 1s * (age % 86_401)]))
 }

@@ -1,19 +1,21 @@
 // Tests the README's nightly job.
 
 import system { FakeLog }
+import ./helpers { new_year_2026 }
 
 with Log = FakeLog.new()
 
-const began = Moment.from_seconds(1_767_225_600)  // The start of 2026
+const table_start = new_year_2026
 
 // How the table was after a night's job.
 data Night { size: Int, share: Int, lines_logged: Int }
 
 // Runs the job on a table of 8,192 bytes and 5,000 active keys. Night 0 is the table's start.
 fn nights_with(largest_size: Int) -> List<Night> {
-  var server = Server { seen: LastSeen.new(8192, began), wait_until: began }, nights = List<Night>()
+  var server = Server { seen: LastSeen.new(8192, table_start), wait_until: table_start }
+  var nights = List<Night>()
   for night in 0..=800 {
-    now = began + day * night
+    now = table_start + day * night
     if night > 0 {
       for id in 0..5000 { server.seen.report("file {id}", now) }
     }
@@ -69,10 +71,10 @@ test "a table that's too full grows as far as it needs and may, or else the job 
   limit: Limit,
 ) {
   was = 64 * blocks
-  now = began + 180 * day
-  var server = Server { seen: LastSeen.new(was, began), wait_until: began }
+  now = table_start + 180 * day
+  var server = Server { seen: LastSeen.new(was, table_start), wait_until: table_start }
   for id in 0..keys { server.seen.report("file {id}", now) }
-  share = server.seen.hidden_share(began)
+  share = server.seen.hidden_share(table_start)
 
   // Each multiple, and the share that it takes to need it.
   sizes = [(2, 100_000), (4, 210_000), (8, 620_000)]

@@ -1,16 +1,14 @@
 // Tests the README's rule for a table that has missed some reports.
 
 import local/lastseen { FirstSeen }
-import time
+import ./helpers { new_year_2024, utc }
 
 const resumed = utc("2026-12-23T00:00:00")
 const july = utc("2026-07-05T00:00:00")
 
-fn utc(text: Str) -> Moment { time.parse("{text}Z") else panic("it's a time") }
-
 // Returns a table that was saved the day before logo.png's only use.
 fn after_a_crash() -> LastSeen {
-  var seen = LastSeen.new(1_000_000, utc("2024-01-01T00:00:00"))
+  var seen = LastSeen.new(1_000_000, new_year_2024)
   seen.report("a.txt", utc("2026-12-21T00:00:00"))
   LastSeen.from_bytes(seen.to_bytes())
 }
@@ -69,13 +67,13 @@ test "a replay mends a first time that's too late, but not one that's too early"
 type Fault = lost | behind(u32)
 
 // All of a server's uses, at their true times. Its record is faulty between the gap's two moments.
-data Server { uses: List<(u8, Moment)>, gap: (Moment, Moment), fault: Fault, seed: u64 }
+data FaultyRecord { uses: List<(u8, Moment)>, gap: (Moment, Moment), fault: Fault, seed: u64 }
 
-fn Server.whole_since(self) -> Moment { max(@gap.0, @gap.1) }
+fn FaultyRecord.whole_since(self) -> Moment { max(@gap.0, @gap.1) }
 
-fn Server.is_in_gap(self, at: Moment) -> Bool { min(@gap.0, @gap.1) <= at < @whole_since() }
+fn FaultyRecord.is_in_gap(self, at: Moment) -> Bool { min(@gap.0, @gap.1) <= at < @whole_since() }
 
-fn Server.table(self, start: Moment = lastseen.earliest_moment) -> LastSeen {
+fn FaultyRecord.table(self, start: Moment = lastseen.earliest_moment) -> LastSeen {
   var seen = LastSeen.new(192, start, @seed)
   for (key, at) in @uses {
     if not @is_in_gap(at) {
@@ -89,22 +87,22 @@ fn Server.table(self, start: Moment = lastseen.earliest_moment) -> LastSeen {
 }
 
 test "once a gap is mended either way, no key is idle since it was really used" (
-  server: Server,
+  record: FaultyRecord,
   can_replay: Bool,
 ) {
-  logged = server.uses.filter(((_, at)) => server.is_in_gap(at)).map(((key, at)) => ([key], at))
+  logged = record.uses.filter(((_, at)) => record.is_in_gap(at)).map(((key, at)) => ([key], at))
   lost = logged.map(entry => Report { key: entry.0, at: entry.1 })
 
-  var seen = server.table()
-  mend(edit seen, if can_replay { lost[..] } else { none }, server.whole_since())
-  for (key, at) in server.uses { expect not seen.is_idle_since([key], at) }
+  var seen = record.table()
+  mend(edit seen, if can_replay { lost[..] } else { none }, record.whole_since())
+  for (key, at) in record.uses { expect not seen.is_idle_since([key], at) }
 }
 
 test "moving the start changes nothing else, and never moves it back" (
-  server: Server,
+  record: FaultyRecord,
   start: Moment,
 ) {
-  var seen = server.table(start)
-  mend(edit seen, none, server.whole_since())
-  expect seen == server.table(max(start, server.whole_since()))
+  var seen = record.table(start)
+  mend(edit seen, none, record.whole_since())
+  expect seen == record.table(max(start, record.whole_since()))
 }
