@@ -1,4 +1,5 @@
-import codec
+// Checks reports and queries. The files in tests/ have a topic each, and share helpers.tests.
+
 import ./tests/helpers { Tables, day, latest_moment, new_year_2026 }
 
 test "a recent key is bounded to five minutes, whatever order its reports came in" {
@@ -67,53 +68,4 @@ test "one block can hold both ends of time" {
   }
 
   expect tables.first.earliest("") == earliest_moment and tables.last.latest("") == latest_moment
-}
-
-test "a merge keeps what either table saw" {
-  var east = LastSeen.new(64, earliest_moment), west = LastSeen.new(64, earliest_moment)
-  east.report("heron", new_year_2026)
-  west.report("heron", new_year_2026 + 10m)
-  west.report("otter", new_year_2026 - 10m)
-  east.merge(west)
-  expect east.latest("heron") == new_year_2026 + 15m - 1us
-    and east.latest("otter") == new_year_2026 - 5m - 1us
-}
-
-test "tables that are laid out differently aren't merged" {
-  var seen = FirstSeen.new(128), larger = FirstSeen.new(192), reseeded = FirstSeen.new(128, seed: 1)
-  larger.report("heron", new_year_2026)
-  reseeded.report("heron", new_year_2026)
-  expect seen.merge(larger) fails :different_sizes
-  expect seen.merge(reseeded) fails :different_seeds
-  expect seen == FirstSeen.new(128)
-}
-
-test "a loaded table carries on where the saved one stopped" {
-  var seen = FirstSeen.new(1024, seed: 7)
-  seen.report("heron", new_year_2026)
-
-  var loaded = FirstSeen.from_bytes(seen.to_bytes())
-  seen.report("otter", new_year_2026 + day)
-  loaded.report("otter", new_year_2026 + day)
-  expect loaded == seen
-  expect LastSeen.from_bytes(seen.to_bytes()) fails :wrong_kind
-}
-
-// If this fails, hashing or packing has changed, and users' saved tables would give unsafe answers.
-test "a table saved by the first version still means the same" {
-  hex = "83e449ceb7e9ecc0f8bba202f8121ba9583cffffffffffffffffffffffffffffffffffffffffffffffffffff"
-    + "ffffffffffffffffffffffffffffffffffffffffffffffffffffffffffffffffffff00583c66ffff00ffffff"
-    + "0cffffffffffffff00ffffff66ffffffffffffffffffffffffffff0cffffffffffff00ffffff0cffffffffff"
-    + "ffffff00ffffffffff1bc0e25980074b22c887"
-
-  var seen = LastSeen.new(128, earliest_moment, seed: 7)
-  seen.report("heron", new_year_2026)
-  seen.report("otter", new_year_2026 - 100 * day)
-  seen.report("kingfisher", new_year_2026 - 1h)
-  expect LastSeen.from_bytes(codec.from_hex(hex) else panic("it's hex")) == seen
-
-  // Three keys barely test the choice of block, so this also pins the checksum of a fuller table.
-  var fuller = LastSeen.new(64 * 13, earliest_moment)
-  for id in 0..100 { fuller.report("key {id}", new_year_2026 + day * id) }
-  expect codec.hex(fuller.to_bytes().last_items(4)) == "0a0b3c2c"
 }

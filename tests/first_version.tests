@@ -3,7 +3,7 @@
 
 import codec
 import lastseen { FirstSeen, LastSeen, earliest_moment }
-import ./helpers { Tables, new_year_2026, utc }
+import ./helpers { Tables, day, new_year_2026, utc }
 
 const saved_first: [u8] = embed "golden/first_seen.bin"
 const saved_last: [u8] = embed "golden/last_seen.bin"
@@ -46,6 +46,24 @@ test "the same reports are still saved as the same bytes" {
   Tables { first, last } = tables_from(earliest_moment)
   expect first.to_bytes() == saved_first and last.to_bytes() == saved_last
   expect FirstSeen.from_bytes(saved_first) == first and LastSeen.from_bytes(saved_last) == last
+}
+
+test "a table saved by the first version still means the same" {
+  hex = "83e449ceb7e9ecc0f8bba202f8121ba9583cffffffffffffffffffffffffffffffffffffffffffffffffffff"
+    + "ffffffffffffffffffffffffffffffffffffffffffffffffffffffffffffffffffff00583c66ffff00ffffff"
+    + "0cffffffffffffff00ffffff66ffffffffffffffffffffffffffff0cffffffffffff00ffffff0cffffffffff"
+    + "ffffff00ffffffffff1bc0e25980074b22c887"
+
+  var seen = LastSeen.new(128, earliest_moment, seed: 7)
+  seen.report("heron", new_year_2026)
+  seen.report("otter", new_year_2026 - 100 * day)
+  seen.report("kingfisher", new_year_2026 - 1h)
+  expect LastSeen.from_bytes(codec.from_hex(hex) else panic("it's hex")) == seen
+
+  // Three keys barely test the choice of block, so this also pins the checksum of a fuller table.
+  var fuller = LastSeen.new(64 * 13, earliest_moment)
+  for id in 0..100 { fuller.report("key {id}", new_year_2026 + day * id) }
+  expect codec.hex(fuller.to_bytes().last_items(4)) == "0a0b3c2c"
 }
 
 test "a LastSeen that the first version saved starts at the earliest Moment" {

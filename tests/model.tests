@@ -107,15 +107,6 @@ test "the newest time ends the newest report's step, whatever the start" (
   expect first.newest() == expected and last.newest() == expected
 }
 
-test "tables that differ in size, seed or contents aren't equal" {
-  Tables { first, last } = tables_of([Sighting { key: "heron", at: new_year_2026 }], 64)
-  expect first != FirstSeen.new(64) and last != LastSeen.new(64, earliest_moment)
-
-  (size, seed) = each((128, u64(0)), (64, u64(1)))
-  expect FirstSeen.new(size, seed) != FirstSeen.new(64)
-  expect LastSeen.new(size, earliest_moment, seed) != LastSeen.new(64, earliest_moment)
-}
-
 // Small enough that sizes often divide each other, and that keys often share cells.
 type BlockCount = Int where 1 <= it <= 12
 

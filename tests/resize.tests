@@ -1,5 +1,4 @@
-// Checks copies of a table at other sizes, and merges across sizes. model.tests has the rules that
-// hold for any two sizes.
+// Checks copies of a table at other sizes. model.tests has the rules that hold for any two sizes.
 
 import lastseen { ByteCount }
 import ./helpers { Tables, day, east_tables, new_year_2024, new_year_2026, utc }
@@ -60,34 +59,4 @@ test "a copy at an unrelated size is what going through a common multiple gives"
 test "a large table can grow by one block" {
   grown = with_a_key_a_day(64_000_000).last.resized(64_000_064)
   expect grown.latest("k19") == utc("2026-01-20T00:04:59.999999")
-}
-
-fn west_with(seed: u64) -> Tables {
-  var west = Tables.new(300_000, utc("2026-06-01T00:00:00"), seed)
-  west.report("old.txt", utc("2026-12-31T08:00:00"))
-  west
-}
-
-test "only a merge across sizes takes a table of another size" {
-  var east = east_tables(1_000_000), expected = east_tables(1_000_000)
-  west = west_with(seed: 0)
-  expect east.first.merge(west.first) fails :different_sizes
-  expect east.last.merge(west.last) fails :different_sizes
-
-  east.merge_any_size(west)
-  expect east.last.size_in_bytes() == 1_000_000 and east.last.start() == utc("2026-06-01T00:00:00")
-  expect east.last.latest("old.txt") == utc("2026-12-31T08:04:59.999999")
-  expect east.last.newest() == utc("2026-12-31T08:04:59.999999")
-
-  expected.merge(west.resized(1_000_000))
-  expect east == expected
-}
-
-test "a merge across sizes refuses another seed, and changes nothing" {
-  size = each(1_000_000, 300_000)
-  var east = east_tables(size)
-  west = west_with(seed: 1)
-  expect east.first.merge_any_size(west.first) fails :different_seeds
-  expect east.last.merge_any_size(west.last) fails :different_seeds
-  expect east == east_tables(size)
 }

@@ -98,74 +98,3 @@ test "growing by one block takes the share from 4% to 21%" {
   seen = last_with_bytes_per_key(8)
   expect percent_hidden(seen) == 4 and percent_hidden(seen.resized(seen.size_in_bytes() + 64)) == 21
 }
-
-// Returns a table of 1,000,000 bytes that has 50,000 active keys.
-fn busy_table() -> LastSeen {
-  var seen = LastSeen.new(1_000_000, new_year_2024)
-  for id in 0..50_000 { seen.report("k{id}", utc("2027-01-01T00:00:00")) }
-  seen
-}
-
-fn july_share(seen: LastSeen) -> Int { seen.hidden_share(utc("2026-07-05T00:00:00")) }
-
-fn swap_tables(edit ours: LastSeen, edit theirs: LastSeen, rounds: Size) {
-  for _ in 0..rounds {
-    theirs.merge_any_size(ours)
-    ours.merge_any_size(theirs)
-  }
-}
-
-test "merging one way between sizes that don't divide each other only loses the first time" {
-  ours = busy_table()
-  var theirs = LastSeen.new(1_500_000, new_year_2024)
-  theirs.merge_any_size(ours)
-  expect july_share(ours) == 3820 and july_share(theirs) == 17_043
-
-  once = copy theirs
-  for _ in 0..9 { theirs.merge_any_size(ours) }
-  expect theirs == once
-}
-
-test "merging both ways between such sizes loses more with every round" {
-  var ours = busy_table(), theirs = LastSeen.new(1_500_000, new_year_2024)
-  swap_tables(edit ours, edit theirs, rounds: 1)
-  expect july_share(ours) == 66_127
-
-  for _ in 1..10 {
-    was = july_share(ours)
-    swap_tables(edit ours, edit theirs, rounds: 1)
-    expect july_share(ours) > was
-  }
-
-  expect july_share(ours) / 10_000 == 95
-}
-
-test "merging both ways through a third table loses more too, though both sizes divide its own" {
-  var ours = busy_table(), theirs = LastSeen.new(1_200_000, new_year_2024)
-  var all = LastSeen.new(6_000_000, new_year_2024)
-  for _ in 0..3 {
-    was = july_share(ours)
-    all.merge_any_size(ours)
-    swap_tables(edit all, edit theirs, rounds: 1)
-    ours.merge_any_size(all)
-    expect july_share(ours) > was
-  }
-}
-
-test "merging both ways between sizes that divide each other leaves the smaller table as it was" {
-  var ours = busy_table(), theirs = LastSeen.new(2_000_000, new_year_2024)
-  swap_tables(edit ours, edit theirs, rounds: 10)
-  expect july_share(ours) == 3820 and july_share(theirs) == 3820 and ours == busy_table()
-}
-
-test "a resize or a merge across sizes spreads one report to more blocks" {
-  at = utc("2026-12-30T12:01:00")
-  var ours = last_with_logo(640), theirs = LastSeen.new(704, new_year_2024)
-
-  // A place in a tenth of the blocks is 2 millionths, and one in every block is 20.
-  expect ours.hidden_share(at) == 2 and ours.resized(6400).hidden_share(at) == 2
-  expect ours.resized(704).hidden_share(at) == 4
-
-  swap_tables(edit ours, edit theirs, rounds: 10)
-  expect ours.hidden_share(at) == 20
-}

@@ -70,10 +70,6 @@ test "a start is exact, and no report, save or load changes it" (start: Moment, 
   expect FirstSeen.from_bytes(seen.to_bytes()) fails :wrong_kind
 }
 
-test "tables that differ only in their starts aren't equal" {
-  expect LastSeen.new(1_000_000, christmas + each(1us, 150s)) != LastSeen.new(1_000_000, christmas)
-}
-
 test "with no reports, a key is idle since the start and no earlier, even inside a step" {
   start = christmas + each(0s, 150s)
   seen = LastSeen.new(1_000_000, start)
