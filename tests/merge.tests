@@ -1,7 +1,7 @@
 // Checks merges, at one size and across sizes, and what merging both ways loses. model.tests has
 // the rules that hold for any two tables.
 
-import lastseen { FirstSeen, LastSeen, earliest_moment }
+import lastseen { FirstSeen, LastSeen, Mismatch, earliest_moment }
 import ./helpers { Tables, east_tables, new_year_2024, new_year_2026, utc }
 
 test "a merge keeps what either table saw" {
@@ -21,6 +21,22 @@ test "tables that are laid out differently aren't merged" {
   expect seen.merge(larger) fails :different_sizes
   expect seen.merge(reseeded) fails :different_seeds
   expect seen == FirstSeen.new(128)
+}
+
+test "a table of another size and seed is refused by each merge for its own reason" {
+  var tables = Tables.new(128, new_year_2024), other = Tables.new(192, new_year_2024, seed: 1)
+  other.report("logo.png", utc("2026-12-30T12:01:00"))
+
+  expect tables.first.merge(other.first) fails :different_sizes
+  expect tables.last.merge(other.last) fails :different_sizes
+  expect tables.first.merge_any_size(other.first) fails :different_seeds
+  expect tables.last.merge_any_size(other.last) fails :different_seeds
+  expect tables == Tables.new(128, new_year_2024)
+}
+
+test "a refused merge says why" {
+  expect "{Mismatch.different_sizes}" == "tables of different sizes can't be merged"
+  expect "{Mismatch.different_seeds}" == "tables with different seeds can't be merged"
 }
 
 fn west_with(seed: u64) -> Tables {

@@ -13,3 +13,15 @@ test "a loaded table carries on where the saved one stopped" {
   expect loaded == seen
   expect LastSeen.from_bytes(seen.to_bytes()) fails :wrong_kind
 }
+
+fn refusal_of(data: [u8]) -> Text {
+  _ = LastSeen.from_bytes(data) catch e { return "{e}" }
+  "it loaded"
+}
+
+test "bytes that are refused say why" {
+  expect refusal_of([]) == "the saved table is damaged or cut short"
+  expect refusal_of([0, 0, 0, 0]) == "the bytes aren't a table that this version can read"
+  expect refusal_of(FirstSeen.new(64).to_bytes())
+    == "a table of first times can't stand in for one of last times, or the reverse"
+}

@@ -1,7 +1,7 @@
 // Checks the hidden share, which shows when a table needs to grow.
 
 import lastseen { FirstSeen, LastSeen, Report, earliest_moment }
-import ./helpers { latest_moment, new_year_2024, new_year_2026, utc }
+import ./helpers { Tables, latest_moment, new_year_2024, new_year_2026, utc }
 
 test "an empty LastSeen hides every key before its start, and none from then on" {
   start = new_year_2024 + each(0s, 150s)
@@ -33,6 +33,19 @@ test "a FirstSeen hides a place from just after its report's step begins" {
   expect seen.hidden_share(utc("2026-12-30T12:00:00.000001")) == 20
 }
 
+test "a shift moves the moments at which a share changes" {
+  var tables = Tables.new(64, new_year_2024)
+  tables.report("logo.png", utc("2026-12-30T12:01:00"))
+  tables.shift(1h)
+
+  expect tables.last.hidden_share(utc("2026-12-30T13:04:59.999999")) == 20
+  expect tables.last.hidden_share(utc("2026-12-30T13:05:00")) == 0
+  expect tables.last.hidden_share(utc("2024-01-01T00:59:59.999999")) == 1_000_000
+  expect tables.last.hidden_share(utc("2024-01-01T01:00:00")) == 20
+  expect tables.first.hidden_share(utc("2026-12-30T13:00:00")) == 0
+  expect tables.first.hidden_share(utc("2026-12-30T13:00:00.000001")) == 20
+}
+
 test "a share can be asked for at either end of time" {
   var first = FirstSeen.new(64), last = LastSeen.new(64, earliest_moment)
   expect first.hidden_share(latest_moment) == 0 and last.hidden_share(earliest_moment) == 0
@@ -44,6 +57,20 @@ test "a share can be asked for at either end of time" {
 
   last.report("logo.png", latest_moment)
   expect first.hidden_share(latest_moment) == 20 and last.hidden_share(latest_moment) == 20
+}
+
+test "after reports from the future, far more idle keys are missed than the share says" {
+  (busy_at, share, missed) =
+    each((utc("2027-01-01T00:00:00"), 3802, 42), (utc("2028-01-01T00:00:00"), 6099, 9579))
+
+  idle = List.filled_by(10_000, id => "idle{id}")
+  var seen = LastSeen.new(1_000_000, new_year_2024)
+  seen.report_all(all_at(idle, utc("2026-06-15T00:00:00")))
+  for id in 0..50_000 { seen.report("busy{id}", busy_at) }
+
+  july = utc("2026-07-05T00:00:00")
+  expect seen.hidden_share(july) == share
+  expect idle.count(key => not seen.is_idle_since(key, july)) == missed
 }
 
 fn keys(prefix: Str, count: Size) -> List<Text> { List.filled_by(count, id => "{prefix}/{id}") }

@@ -42,12 +42,36 @@ test "times in a block's newest 80 minutes move exactly, there and back" {
   expect tables == was
 }
 
+test "an older time is rounded again by each shift, so shifting back doesn't undo one" {
+  was = east_tables(64)
+  expect was.first.earliest("old.txt") == utc("2025-02-19T16:00:00")
+  expect was.last.latest("old.txt") == utc("2025-04-17T13:19:59.999999")
+
+  var east = copy was
+  east.shift(8h)
+  expect east.first.earliest("old.txt") == utc("2025-02-19T16:00:00")
+  expect east.last.latest("old.txt") == utc("2025-06-13T10:39:59.999999")
+
+  east.shift(-8h)
+  expect east.first.earliest("old.txt") == utc("2024-12-24T18:40:00")
+  expect east.last.latest("old.txt") == utc("2025-06-13T10:39:59.999999")
+
+  expect east.first.earliest("logo.png") == was.first.earliest("logo.png")
+  expect east.last.latest("logo.png") == was.last.latest("logo.png")
+  expect east.last.start() == was.last.start()
+  expect east.first.newest() == was.first.newest() and east.last.newest() == was.last.newest()
+}
+
 test "an offset that isn't a whole number of steps fails, and changes nothing" {
   offset = each(7m, -1us, 5m + 1us)
   var east = east_tables()
   expect east.first.shift(offset) fails UnevenOffset {}
   expect east.last.shift(offset) fails UnevenOffset {}
   expect east == east_tables()
+}
+
+test "a refused shift says why" {
+  expect "{UnevenOffset {}}" == "a table can only be shifted by a whole number of five-minute steps"
 }
 
 test "shifting by zero changes nothing" {
@@ -158,6 +182,17 @@ test "once reports from 2099 are corrected, no key is idle since before a true s
   expect not seen.is_idle_since("notes.txt", utc("2026-11-30T23:59:59.999999"))
   expect seen.is_idle_since("notes.txt", utc("2026-12-01T00:00:00"))
   expect seen == with_true_start("2026-12-30T12:01:00")
+}
+
+test "reports can be shifted to before the start, and back again" {
+  var seen = with_true_start("2026-12-30T12:01:00")
+  seen.shift_reports(-60 * day)
+  expect seen.start() == utc("2026-12-01T00:00:00")
+  expect seen.newest() == utc("2026-10-31T12:04:59.999999")
+  expect seen.latest("logo.png") == utc("2026-11-30T23:59:59.999999")
+
+  seen.shift_reports(60 * day)
+  expect seen.latest("logo.png") == utc("2026-12-30T12:04:59.999999")
 }
 
 test "a shift that isn't asked to leave the start still moves it" {
