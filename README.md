@@ -3,7 +3,16 @@ Fixed-size tables that bound when any key first and last appeared, without stori
 cleanup job can use one to be sure that something has been idle for months. An answer may be loose,
 but only in the safe direction: a key that's declared idle really was.
 
-Add it to a Stet project with `stet add PATH_TO_THIS_FOLDER local/lastseen`.
+## A first program
+Make a Stet project, and add this package to it:
+
+```sh
+stet new cleanup tool empty
+cd cleanup
+stet add PATH_TO_THIS_FOLDER local/lastseen
+```
+
+Put this in src/main.stet:
 
 ```stet
 import time
@@ -27,6 +36,15 @@ fn main() {
     Console.print(time.format(from))  // 2026-02-24T…, a little before the true 2026-03-07
   }
 }
+```
+
+Then `stet run` prints:
+
+```text
+true
+false
+false
+2026-02-24T10:40:00.000Z
 ```
 
 demo/main.stet is a cleanup job that merges the tables of two servers, which differ in size.

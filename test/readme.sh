@@ -1,7 +1,7 @@
 #!/bin/sh
-# Runs the README's samples in another project, and compares what they print with the README. The
-# functions in them are also tested, by the files in test/readme/. Those files end in .in because
-# they only compile beside their samples.
+# Makes a project by the README's own commands, runs its samples there, and compares what they print
+# with the README. The functions in them are also tested, by the files in test/readme/. Those files
+# end in .in because they only compile beside their samples.
 set -e
 library=$PWD
 scratch=$(mktemp -d)
@@ -36,8 +36,12 @@ check() {
 }
 
 cd "$scratch"
-stet new . package empty --name user
-stet add "$library" local/lastseen
+eval "$(block '## A first program' sh | sed 's/PATH_TO_THIS_FOLDER/"$library"/')"
+block '## A first program' stet > src/main.stet
+block '## A first program' text > expected
+stet run > printed
+diff expected printed
+
 check '## Checking before a merge' checking
 run '### Correcting a clock' correcting
 check '## Mending a gap in the record' mending
