@@ -63,7 +63,10 @@ pub fn LastSeen.start(self) -> Moment { @start }
 // Records that a key was seen. Reports can come in any order, and repeating one changes nothing.
 pub fn LastSeen.report(edit self, key: [u8], at: Moment) {
   claim @allows(key, at)
-  claim @keeps(old self) and @start() == old @start()
+  claim @keeps(old self) and @start() == old @start() by {
+    table.including_is_safe(@table, old @table)
+  }
+
   claim every earlier: [Report] {
     if (old self).holds(earlier) { @holds(earlier + [Report { key, at }]) }
   }
@@ -78,7 +81,10 @@ pub fn LastSeen.report(edit self, key: [u8], at: Moment) {
 // Does what calling `report` on each would, and is faster on a table that doesn't fit in the cache.
 pub fn LastSeen.report_all(edit self, reports: [Report]) {
   claim every report in reports { @allows(report.key, report.at) }
-  claim @keeps(old self) and @start() == old @start()
+  claim @keeps(old self) and @start() == old @start() by {
+    table.including_is_safe(@table, old @table)
+  }
+
   claim every earlier: [Report] {
     if (old self).holds(earlier) { @holds(earlier + reports) }
   }
@@ -92,7 +98,13 @@ pub fn LastSeen.report_all(edit self, reports: [Report]) {
 // two starts, since that's when both had begun to record.
 pub fn LastSeen.merge(edit self, other: LastSeen) fails Mismatch {
   claim succeeds == (old @size_in_bytes() == other.size_in_bytes() and old @seed() == other.seed())
-  claim if succeeds { @keeps(old self) and @keeps(other) } else { identical(self, old self) }
+  claim if succeeds { @keeps(old self) and @keeps(other) } else { identical(self, old self) } by {
+    if succeeds {
+      table.including_is_safe(@table, old @table)
+      table.including_is_safe(@table, other.table)
+    }
+  }
+
   claim if succeeds { @start() == max(old @start(), other.start()) }
   claim every ours: [Report], theirs: [Report] {
     if succeeds and (old self).holds(ours) and other.holds(theirs) { @holds(ours + theirs) }
@@ -285,7 +297,7 @@ pub fn FirstSeen.seed(self) -> u64 { @table.seed }
 // Records that a key was seen. Reports can come in any order, and repeating one changes nothing.
 pub fn FirstSeen.report(edit self, key: [u8], at: Moment) {
   claim @allows(key, at)
-  claim @keeps(old self)
+  claim @keeps(old self) by { table.including_is_safe(@table, old @table) }
   claim every earlier: [Report] {
     if (old self).holds(earlier) { @holds(earlier + [Report { key, at }]) }
   }
@@ -300,7 +312,7 @@ pub fn FirstSeen.report(edit self, key: [u8], at: Moment) {
 // Does what calling `report` on each would, and is faster on a table that doesn't fit in the cache.
 pub fn FirstSeen.report_all(edit self, reports: [Report]) {
   claim every report in reports { @allows(report.key, report.at) }
-  claim @keeps(old self)
+  claim @keeps(old self) by { table.including_is_safe(@table, old @table) }
   claim every earlier: [Report] {
     if (old self).holds(earlier) { @holds(earlier + reports) }
   }
@@ -313,7 +325,13 @@ pub fn FirstSeen.report_all(edit self, reports: [Report]) {
 // Adds another table's reports to this one, as if they'd been made here.
 pub fn FirstSeen.merge(edit self, other: FirstSeen) fails Mismatch {
   claim succeeds == (old @size_in_bytes() == other.size_in_bytes() and old @seed() == other.seed())
-  claim if succeeds { @keeps(old self) and @keeps(other) } else { identical(self, old self) }
+  claim if succeeds { @keeps(old self) and @keeps(other) } else { identical(self, old self) } by {
+    if succeeds {
+      table.including_is_safe(@table, old @table)
+      table.including_is_safe(@table, other.table)
+    }
+  }
+
   claim every ours: [Report], theirs: [Report] {
     if succeeds and (old self).holds(ours) and other.holds(theirs) { @holds(ours + theirs) }
   }

@@ -65,8 +65,7 @@ pub fn Table.new(side: Side, size: ByteCount, seed: u64) -> Table {
 pub fn Table.size_in_bytes(self) -> Int { @blocks.size * block_bytes }
 
 pub fn Table.report(edit self, key: [u8], at: Moment) {
-  claim @side.covers(@bound(key), ticks.containing(at))
-  claim @covers(old self)
+  claim @allows(key, at)
   claim every earlier: [Report] {
     if (old self).holds(earlier) { @holds(earlier + [Report { key, at }]) }
   } by {
@@ -79,11 +78,7 @@ pub fn Table.report(edit self, key: [u8], at: Moment) {
 }
 
 pub fn Table.report_all(edit self, reports: [Report]) {
-  claim every report in reports {
-    @side.covers(@bound(report.key), ticks.containing(report.at))
-  }
-
-  claim @covers(old self)
+  claim every report in reports { @allows(report.key, report.at) }
   claim every earlier: [Report] {
     if (old self).holds(earlier) { @holds(earlier + reports) }
   }
@@ -113,7 +108,6 @@ pub fn Table.report_all(edit self, reports: [Report]) {
 
 fn Table.report_hash(edit self, hash: u64, at: Moment) {
   claim @side.covers(@bound_of_hash(hash), ticks.containing(at))
-  claim @covers(old self)
   claim @follows(old self, hash, ticks.containing(at))
   claim @includes(old self) and every upper: Table {
     if upper.divides(self) {
@@ -127,17 +121,21 @@ fn Table.report_hash(edit self, hash: u64, at: Moment) {
   @blocks[index_of(hash, @blocks.size)].report(@side, slots_of(hash), ticks.containing(at))
 }
 
+// `absorb` would give the same table, but this loop needn't work out which blocks overlap, and
+// takes a fifth less time. Pairing the blocks off is also what shows that the result `holds` its
+// reports.
 pub fn Table.merge(edit self, other: Table) fails Mismatch {
   proved require @side == other.side
   claim succeeds == (old @size_in_bytes() == other.size_in_bytes() and old @seed == other.seed)
-  claim if succeeds { @covers(old self) and @covers(other) } else { identical(self, old self) }
   claim every ours: [Report], theirs: [Report] {
     if succeeds and (old self).holds(ours) and other.holds(theirs) { @holds(ours + theirs) }
   } by {
     both_merged(old self, other, self, ours, theirs)
   }
 
-  claim if succeeds { @is_merge_of(old self, other) } by { merging_absorbs(self, old self, other) }
+  claim if succeeds { @is_merge_of(old self, other) } else { identical(self, old self) } by {
+    if succeeds { merging_absorbs(self, old self, other) }
+  }
 
   if @blocks.size != other.blocks.size { fail :different_sizes }
   if @seed != other.seed { fail :different_seeds }
@@ -293,14 +291,6 @@ fn slots_of(hash: u64) -> Slots {
 // Whether a key's cells allow for a report at a moment.
 pub spec fn Table.allows(self, key: [u8], at: Moment) -> Bool {
   @side.covers(@bound(key), ticks.containing(at))
-}
-
-// Whether a table is laid out like another, and allows for all that it does, for every key.
-pub spec fn Table.covers(self, other: Table) -> Bool {
-  @side == other.side
-    and @seed == other.seed
-    and @blocks.size == other.blocks.size
-    and every key: [u8] { @side.covers(@bound(key), other.bound(key)) }
 }
 
 // Whether merging another table into this one would add nothing. Their sizes may differ.
