@@ -292,7 +292,7 @@ pub spec fn Side.is_close(self, bound: Tick?, tick: Tick, now: Tick) -> Bool {
 
 // Whether a cell is just what packing this tick once would give, or for none, whether it's blank.
 pub spec fn Block.holds(self, slot: Slot, exact: Tick?) -> Bool {
-  Side.last.covers(@reference, exact) and @cells[slot] == cell_for(exact, @reference)
+  ticks.is_no_earlier(@reference, exact) and @cells[slot] == cell_for(exact, @reference)
 }
 
 // Whether a block is an earlier one with a tick written to some cells, and no other change.

@@ -16,7 +16,7 @@ proof fn outer_covers_both(side: Side, a: u8, b: u8, reference: Tick) {
 // Choosing between two cells gives what choosing between their exact ticks would.
 proof fn outer_is_furthest(side: Side, reference: Tick) {
   claim every a: Tick?, b: Tick? {
-    if Side.last.covers(reference, a) and Side.last.covers(reference, b) {
+    if ticks.is_no_earlier(reference, a) and ticks.is_no_earlier(reference, b) {
       side.outer(cell_for(a, reference), cell_for(b, reference))
         == cell_for(side.furthest(a, b), reference)
     }

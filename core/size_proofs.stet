@@ -141,7 +141,7 @@ proof fn absorbing_adds_no_more(table: Table, was: Table, other: Table, upper: T
 
 proof fn including_is_as_new(table: Table, other: Table) {
   require table.includes(other)
-  claim Side.last.covers(table.newest(), other.newest())
+  claim ticks.is_no_earlier(table.newest(), other.newest())
 
   spec n = table.blocks.size
   spec m = other.blocks.size
@@ -152,7 +152,7 @@ proof fn including_is_as_new(table: Table, other: Table) {
 
 proof fn absorbing_keeps_newest(table: Table, was: Table, other: Table) {
   require table.has_absorbed(was, other)
-  claim table.newest() == Side.last.furthest(was.newest(), other.newest())
+  claim table.newest() == ticks.later(was.newest(), other.newest())
 
   absorbing_includes(table, was, other)
   including_is_as_new(table, was)

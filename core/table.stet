@@ -150,9 +150,7 @@ pub fn Table.merge_any_size(edit self, other: Table) fails Mismatch {
   proved require @side == other.side
   claim succeeds == (old @seed == other.seed)
   claim if succeeds { @is_merge_of(old self, other) } else { identical(self, old self) }
-  claim if succeeds {
-    @newest() == Side.last.furthest(old @newest(), other.newest())
-  }
+  claim if succeeds { @newest() == ticks.later(old @newest(), other.newest()) }
 
   if @seed != other.seed { fail :different_seeds }
   @absorb(other)
@@ -172,7 +170,7 @@ pub fn Table.resized(self, size: ByteCount) -> Table {
 fn Table.absorb(edit self, other: Table) {
   proved require @side == other.side and @seed == other.seed
   claim @is_merge_of(old self, other) by { absorbing_merges(self, old self, other) }
-  claim @newest() == Side.last.furthest(old @newest(), other.newest()) by {
+  claim @newest() == ticks.later(old @newest(), other.newest()) by {
     absorbing_keeps_newest(self, old self, other)
   }
 

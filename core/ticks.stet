@@ -46,3 +46,14 @@ pub inline fn shifted(tick: Tick, steps: Steps) -> Tick {
 }
 
 fn since_epoch(tick: Tick) -> Duration { tick_length * (Int(tick) - epoch_tick) }
+
+// Returns the later of two ticks, if there is one.
+pub spec fn later(a: Tick?, b: Tick?) -> Tick? {
+  if is_no_earlier(a, b) { a } else { b }
+}
+
+// Whether one tick is no earlier than another. None counts as earlier than any tick.
+pub spec fn is_no_earlier(tick: Tick?, other: Tick?) -> Bool {
+  theirs = other else return true
+  tick is some(ours) and ours >= theirs
+}
