@@ -160,7 +160,7 @@ pub fn LastSeen.resized(self, size_in_bytes: ByteCount) -> LastSeen {
     every key: [u8] { result.latest(key) == @latest(key) }
       and (result.size_in_bytes() > @size_in_bytes() or result == self)
   } by {
-    table.multiple_is_alike(result.table, @table)
+    table.multiple_adds_nothing(result.table, @table)
   }
 
   claim result.hides_as_much_as(self) by { table.including_hides_as_much(result.table, @table) }
@@ -383,7 +383,7 @@ pub fn FirstSeen.resized(self, size_in_bytes: ByteCount) -> FirstSeen {
     every key: [u8] { result.earliest(key) == @earliest(key) }
       and (result.size_in_bytes() > @size_in_bytes() or result == self)
   } by {
-    table.multiple_is_alike(result.table, @table)
+    table.multiple_adds_nothing(result.table, @table)
   }
 
   claim result.hides_as_much_as(self) by { table.including_hides_as_much(result.table, @table) }

@@ -11,7 +11,7 @@ pub fn last_merges_as_if_resized(ours: LastSeen, theirs: LastSeen) -> Bool {
   resized = theirs.resized(ours.size_in_bytes())
   direct.merge_any_size(theirs)
   by_copy.merge(resized)
-  proof table.equal_if_alike(direct.table, by_copy.table)
+  proof table.equal_if_each_includes(direct.table, by_copy.table)
   direct == by_copy
 }
 
@@ -24,7 +24,9 @@ pub fn last_resizes_before_or_after(ours: LastSeen, theirs: LastSeen, size: Byte
   merged.merge(theirs)
   resized_first.merge(theirs.resized(size))
   merged_first = merged.resized(size)
-  proof table.equal_if_alike(resized_first.table, merged_first.table)
+  proof table.includes_itself(resized_first.table)
+  proof table.includes_itself(merged_first.table)
+  proof table.equal_if_each_includes(resized_first.table, merged_first.table)
   resized_first == merged_first
 }
 
@@ -37,7 +39,7 @@ pub fn last_resizes_by_a_multiple(seen: LastSeen, multiple: ByteCount, size: Byt
   direct = seen.resized(size)
   indirect = grown.resized(size)
   proof overlap.in_bytes(seen.table.layout().block_count, grown.table.layout().block_count)
-  proof table.equal_if_alike(direct.table, indirect.table)
+  proof table.equal_if_each_includes(direct.table, indirect.table)
   direct == indirect
 }
 
@@ -50,7 +52,7 @@ pub fn first_merges_as_if_resized(ours: FirstSeen, theirs: FirstSeen) -> Bool {
   resized = theirs.resized(ours.size_in_bytes())
   direct.merge_any_size(theirs)
   by_copy.merge(resized)
-  proof table.equal_if_alike(direct.table, by_copy.table)
+  proof table.equal_if_each_includes(direct.table, by_copy.table)
   direct == by_copy
 }
 
@@ -62,7 +64,9 @@ pub fn first_resizes_before_or_after(ours: FirstSeen, theirs: FirstSeen, size: B
   merged.merge(theirs)
   resized_first.merge(theirs.resized(size))
   merged_first = merged.resized(size)
-  proof table.equal_if_alike(resized_first.table, merged_first.table)
+  proof table.includes_itself(resized_first.table)
+  proof table.includes_itself(merged_first.table)
+  proof table.equal_if_each_includes(resized_first.table, merged_first.table)
   resized_first == merged_first
 }
 
@@ -74,7 +78,7 @@ pub fn first_resizes_by_a_multiple(seen: FirstSeen, multiple: ByteCount, size: B
   direct = seen.resized(size)
   indirect = grown.resized(size)
   proof overlap.in_bytes(seen.table.layout().block_count, grown.table.layout().block_count)
-  proof table.equal_if_alike(direct.table, indirect.table)
+  proof table.equal_if_each_includes(direct.table, indirect.table)
   direct == indirect
 }
 
@@ -234,7 +238,7 @@ pub fn last_shrinks_back(
   for step in steps {
     invariant small.size_in_bytes() == size / 64 * 64 and small.table.divides(seen.table)
     invariant small.seed() == seed and seen.seed() == seed and small.start() == seen.start()
-    invariant small.table.is_alike(seen.table)
+    invariant is_shrunk_from(small.table, seen.table)
 
     match step {
       :report(other) => {
@@ -260,7 +264,9 @@ pub fn last_shrinks_back(
   }
 
   shrunk = seen.resized(size)
-  proof table.equal_if_alike(shrunk.table, small.table)
+  proof table.includes_itself(small.table)
+  proof table.includes_itself(shrunk.table)
+  proof table.equal_if_each_includes(shrunk.table, small.table)
   shrunk == small
 }
 
@@ -282,7 +288,7 @@ pub fn first_shrinks_back(
   for step in steps {
     invariant small.size_in_bytes() == size / 64 * 64 and small.table.divides(seen.table)
     invariant small.seed() == seed and seen.seed() == seed
-    invariant small.table.is_alike(seen.table)
+    invariant is_shrunk_from(small.table, seen.table)
 
     match step {
       :report(other) => {
@@ -308,8 +314,19 @@ pub fn first_shrinks_back(
   }
 
   shrunk = seen.resized(size)
-  proof table.equal_if_alike(shrunk.table, small.table)
+  proof table.includes_itself(small.table)
+  proof table.includes_itself(shrunk.table)
+  proof table.equal_if_each_includes(shrunk.table, small.table)
   shrunk == small
+}
+
+// Whether the same tables of the small one's size include it and the large one.
+spec fn is_shrunk_from(small: table.Table, large: table.Table) -> Bool {
+  every upper: table.Table {
+    if upper.layout().block_count == small.layout().block_count {
+      upper.includes(small) == upper.includes(large)
+    }
+  }
 }
 
 // So a table that has been resized is never looser than one that always had a size that divides all

@@ -42,7 +42,7 @@ pub fn Block.new() -> Block {
 // Writes a tick to some cells, and first advances the reference if the tick is later.
 pub fn Block.report(edit self, side: Side, slots: Slots, tick: Tick) {
   claim every slot in slots { side.covers(@cell_bound(side, slot), tick) }
-  claim @covers(side, old self)
+  claim @includes(side, old self)
   claim @follows(side, old self, slots, tick)
 
   if tick > @reference { @advance(tick) }
@@ -63,7 +63,7 @@ pub fn Block.report(edit self, side: Side, slots: Slots, tick: Tick) {
 
 inline fn Block.write(edit self, side: Side, slot: Slot, cell: u8) {
   proved require is_valid(cell, @reference)
-  claim @reference == old @reference and @covers(side, old self)
+  claim @reference == old @reference and @includes(side, old self)
   claim side.covers(@cell_bound(side, slot), side.bound(cell, @reference))
   claim every other: Slot {
     was = (old @cells)[other]
@@ -76,7 +76,7 @@ inline fn Block.write(edit self, side: Side, slot: Slot, cell: u8) {
 
 // Adds all that another block knows, at the later of their two references.
 pub fn Block.merge(edit self, side: Side, other: Block) {
-  claim @covers(side, old self) and @covers(side, other)
+  claim @includes(side, old self) and @includes(side, other)
   claim @is_merge_of(side, old self, other)
   claim every upper: Block {
     upper.includes(side, self) == (upper.includes(side, old self) and upper.includes(side, other))
@@ -188,7 +188,7 @@ pub fn Block.cell_bound(self, side: Side, slot: Slot) -> Tick? {
 simd fn Block.advance(edit self, to: Tick) {
   proved require to >= @reference
   claim @reference == to
-  claim @covers(:first, old self) and @covers(:last, old self)
+  claim @includes(:first, old self) and @includes(:last, old self)
   claim every slot: Slot, exact: Tick? {
     if (old self).holds(slot, exact) { @holds(slot, exact) }
   } by {
@@ -236,18 +236,13 @@ pub spec fn Side.covers(self, bound: Tick?, other: Tick?) -> Bool {
   }
 }
 
-// Whether each cell allows for all that the same cell of another block does.
-pub spec fn Block.covers(self, side: Side, other: Block) -> Bool {
-  every slot in 0..cell_count {
-    side.covers(@cell_bound(side, slot), other.cell_bound(side, slot))
-  }
-}
-
 // Whether merging another block into this one would add nothing. This orders blocks, and a report
 // or a merge gives the least block that includes what went into it.
 pub spec fn Block.includes(self, side: Side, other: Block) -> Bool {
   opaque
-  @reference >= other.reference and @covers(side, other)
+  @reference >= other.reference and every slot in 0..cell_count {
+    side.covers(@cell_bound(side, slot), other.cell_bound(side, slot))
+  }
 }
 
 // Whether reporting a tick to these cells would add nothing.

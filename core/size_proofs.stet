@@ -20,13 +20,6 @@ pub proof fn equal_if_each_includes(a: Table, b: Table) {
   }
 }
 
-pub proof fn equal_if_alike(a: Table, b: Table) {
-  require a.size_in_bytes() == b.size_in_bytes(), a.is_alike(b)
-  claim a == b
-
-  equal_if_each_includes(a, b)
-}
-
 pub proof fn including_carries_over(a: Table, b: Table, c: Table) {
   require a.includes(b), b.includes(c)
   claim a.includes(c)
@@ -159,7 +152,7 @@ proof fn absorbing_keeps_newest(table: Table, was: Table, other: Table) {
 }
 
 // A copy at a whole multiple has nothing that the original lacks.
-pub proof fn multiple_is_alike(grown: Table, table: Table) {
+pub proof fn multiple_adds_nothing(grown: Table, table: Table) {
   require grown.is_copy_of(table), grown.size_in_bytes() % table.size_in_bytes() == 0
   claim table.includes(grown)
   claim every key: [u8] { grown.bound(key) == table.bound(key) }

@@ -140,7 +140,7 @@ pub fn Table.merge(edit self, other: Table) fails Mismatch {
   if @blocks.size != other.blocks.size { fail :different_sizes }
   if @seed != other.seed { fail :different_seeds }
   for index, block in other.blocks {
-    invariant every i in 0..index { @blocks[i].covers(@side, other.blocks[i]) }
+    invariant every i in 0..index { @blocks[i].includes(@side, other.blocks[i]) }
 
     @blocks[index].merge(@side, block)
   }
@@ -359,13 +359,6 @@ pub spec fn Table.is_shift_of(self, was: Table, steps: Steps) -> Bool {
 // Returns the tick of the newest report in a key's block, or 0 if it has none.
 pub spec fn Table.reference_of(self, key: [u8]) -> Tick {
   @blocks[index_of(hash_of(key, @seed), @blocks.size)].reference
-}
-
-// Whether the same tables of this one's size include it and another.
-pub spec fn Table.is_alike(self, other: Table) -> Bool {
-  every upper: Table {
-    if upper.blocks.size == @blocks.size { upper.includes(self) == upper.includes(other) }
-  }
 }
 
 // How many places a key can have.
