@@ -141,8 +141,8 @@ spec fn last_includes(seen: LastSeen, other: LastSeen) -> Bool {
 // Whether a step would change nothing.
 spec fn last_has(seen: LastSeen, step: Step<LastSeen>) -> Bool {
   match step {
-    :report(other) => seen.table.has(other)
-    :report_all(others) => every other in others { seen.table.has(other) }
+    :report(other) => seen.table.includes_report(other)
+    :report_all(others) => every other in others { seen.table.includes_report(other) }
     :merge(other) => last_includes(seen, other)
       or other.seed() != seen.seed()
       or other.size_in_bytes() != seen.size_in_bytes()
@@ -207,8 +207,8 @@ spec fn first_includes(seen: FirstSeen, other: FirstSeen) -> Bool {
 
 spec fn first_has(seen: FirstSeen, step: Step<FirstSeen>) -> Bool {
   match step {
-    :report(other) => seen.table.has(other)
-    :report_all(others) => every other in others { seen.table.has(other) }
+    :report(other) => seen.table.includes_report(other)
+    :report_all(others) => every other in others { seen.table.includes_report(other) }
     :merge(other) => first_includes(seen, other)
       or other.seed() != seen.seed()
       or other.size_in_bytes() != seen.size_in_bytes()

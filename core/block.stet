@@ -1,5 +1,8 @@
 // A block is one cache line of a table: 60 cells, and the reference that their stamps count back
 // from. All of a key's cells are in one block, so a report or a query touches nothing else.
+//
+// The top of table.stet explains the terms that the claims use. They mean the same of a block, but
+// its `holds` is about one cell, and its `is_merge_of` says what each cell holds.
 
 part block_proofs
 
@@ -41,15 +44,15 @@ pub fn Block.new() -> Block {
 
 // Writes a tick to some cells, and first advances the reference if the tick is later.
 pub fn Block.report(edit self, side: Side, slots: Slots, tick: Tick) {
-  claim every slot in slots { side.covers(@cell_bound(side, slot), tick) }
+  claim every slot in slots { side.allows(@cell_bound(side, slot), tick) }
   claim @includes(side, old self)
-  claim @follows(side, old self, slots, tick)
+  claim @is_after_write(side, old self, slots, tick)
 
   if tick > @reference { @advance(tick) }
   spec advanced = self
   stamp = stamps.pack(tick, @reference)
   for i, slot in slots {
-    invariant every done in slots[..i] { side.covers(@cell_bound(side, done), tick) }
+    invariant every done in slots[..i] { side.allows(@cell_bound(side, done), tick) }
     invariant every other: Slot {
       was = advanced.cells[other]
       @cells[other] == if slots[..i].has(other) { side.outer(was, stamp) } else { was }
@@ -64,13 +67,13 @@ pub fn Block.report(edit self, side: Side, slots: Slots, tick: Tick) {
 inline fn Block.write(edit self, side: Side, slot: Slot, cell: u8) {
   proved require is_valid(cell, @reference)
   claim @reference == old @reference and @includes(side, old self)
-  claim side.covers(@cell_bound(side, slot), side.bound(cell, @reference))
+  claim side.allows(@cell_bound(side, slot), side.bound(cell, @reference))
   claim every other: Slot {
     was = (old @cells)[other]
     @cells[other] == if other == slot { side.outer(was, cell) } else { was }
   }
 
-  proof outer_covers_both(side, @cells[slot], cell, @reference)
+  proof outer_allows_both(side, @cells[slot], cell, @reference)
   @cells[slot] = side.outer(@cells[slot], cell)
 }
 
@@ -90,7 +93,7 @@ pub fn Block.merge(edit self, side: Side, other: Block) {
   spec advanced = self
   for slot in 0..cell_count {
     invariant every done in 0..slot {
-      side.covers(@cell_bound(side, done), aligned.cell_bound(side, done))
+      side.allows(@cell_bound(side, done), aligned.cell_bound(side, done))
     }
 
     invariant every each: Slot {
@@ -132,7 +135,7 @@ pub fn Block.shift(edit self, side: Side, steps: Steps) {
 
 // Returns the tightest bound that any of these cells gives, or none if one of them is blank.
 pub fn Block.bound(self, side: Side, slots: Slots) -> Tick? {
-  claim every slot in slots { side.covers(@cell_bound(side, slot), result) }
+  claim every slot in slots { side.allows(@cell_bound(side, slot), result) }
   claim any slot in slots { result == @cell_bound(side, slot) }
 
   // This has no branch on a cell's age, so the processor can overlap one query with the next.
@@ -147,9 +150,9 @@ pub fn Block.bound(self, side: Side, slots: Slots) -> Tick? {
   if oldest == blank { return none }
   tightest = if side is :first { newest } else { oldest }
   prove every slot in slots {
-    side.covers(@cell_bound(side, slot), side.bound(tightest, @reference))
+    side.allows(@cell_bound(side, slot), side.bound(tightest, @reference))
   } by {
-    outer_covers_both(side, @cells[slot], tightest, @reference)
+    outer_allows_both(side, @cells[slot], tightest, @reference)
   }
 
   side.bound(tightest, @reference)
@@ -227,7 +230,7 @@ inline fn Side.outer(self, a: u8, b: u8) -> u8 {
 fn is_valid(cell: u8, reference: Tick) -> Bool { cell == blank or stamps.is_valid(cell, reference) }
 
 // Whether a bound allows for a tick, or for all that another bound does. None allows for nothing.
-pub spec fn Side.covers(self, bound: Tick?, other: Tick?) -> Bool {
+pub spec fn Side.allows(self, bound: Tick?, other: Tick?) -> Bool {
   inner = other else return true
   outer = bound else return false
   match self {
@@ -241,14 +244,14 @@ pub spec fn Side.covers(self, bound: Tick?, other: Tick?) -> Bool {
 pub spec fn Block.includes(self, side: Side, other: Block) -> Bool {
   opaque
   @reference >= other.reference and every slot in 0..cell_count {
-    side.covers(@cell_bound(side, slot), other.cell_bound(side, slot))
+    side.allows(@cell_bound(side, slot), other.cell_bound(side, slot))
   }
 }
 
 // Whether reporting a tick to these cells would add nothing.
-pub spec fn Block.has(self, side: Side, slots: Slots, tick: Tick) -> Bool {
+pub spec fn Block.includes_report(self, side: Side, slots: Slots, tick: Tick) -> Bool {
   opaque
-  @reference >= tick and every slot in slots { side.covers(@cell_bound(side, slot), tick) }
+  @reference >= tick and every slot in slots { side.allows(@cell_bound(side, slot), tick) }
 }
 
 // How many ways there are to choose, in each lane, a cell that allows for a tick.
@@ -266,12 +269,12 @@ spec fn Block.cells_allowing(self, side: Side, tick: Tick, lane: Lane) -> Int {
 
   claim 0 <= result <= 15
 
-  range_list(15 * lane, 15 * lane + 15).count(slot => side.covers(@cell_bound(side, slot), tick))
+  range_list(15 * lane, 15 * lane + 15).count(slot => side.allows(@cell_bound(side, slot), tick))
 }
 
 // Returns whichever of two ticks lies further toward this side, if there is one.
 pub spec fn Side.furthest(self, a: Tick?, b: Tick?) -> Tick? {
-  if @covers(a, b) { a } else { b }
+  if @allows(a, b) { a } else { b }
 }
 
 // Whether a bound overshoots a tick, if at all, by less than a seventh of that tick's age.
@@ -291,7 +294,7 @@ pub spec fn Block.holds(self, slot: Slot, exact: Tick?) -> Bool {
 }
 
 // Whether a block is an earlier one with a tick written to some cells, and no other change.
-pub spec fn Block.follows(self, side: Side, was: Block, slots: Slots, tick: Tick) -> Bool {
+pub spec fn Block.is_after_write(self, side: Side, was: Block, slots: Slots, tick: Tick) -> Bool {
   @reference == max(was.reference, tick) and every slot: Slot, exact: Tick? {
     if was.holds(slot, exact) {
       @holds(slot, if slots.has(slot) { side.furthest(exact, tick) } else { exact })
@@ -319,7 +322,7 @@ pub spec fn shifted(bound: Tick?, steps: Steps) -> Tick? { ticks.shifted(try bou
 pub spec fn Side.rounds(self, bound: Tick?, exact: Tick?, reference: Tick) -> Bool {
   tick = exact else return bound is none
   bound is some(outer)
-    and @covers(outer, tick)
+    and @allows(outer, tick)
     and @is_close(outer, tick, reference)
     and (outer == tick or reference - max(outer, tick) >= 16)
 }

@@ -2,12 +2,12 @@
 
 part of block
 
-proof fn outer_covers_both(side: Side, a: u8, b: u8, reference: Tick) {
+proof fn outer_allows_both(side: Side, a: u8, b: u8, reference: Tick) {
   require is_valid(a, reference), is_valid(b, reference)
 
   spec outer = side.bound(side.outer(a, b), reference)
-  claim side.covers(outer, side.bound(a, reference))
-    and side.covers(outer, side.bound(b, reference))
+  claim side.allows(outer, side.bound(a, reference))
+    and side.allows(outer, side.bound(b, reference))
 
   if a < b < blank { stamps.larger_is_older(a, b, reference) }
   if b < a < blank { stamps.larger_is_older(b, a, reference) }
@@ -37,7 +37,7 @@ pub proof fn cell_is_close(
   tick: Tick,
   now: Tick,
 ) {
-  require block.holds(slot, exact), side.covers(tick, exact), block.reference <= now
+  require block.holds(slot, exact), side.allows(tick, exact), block.reference <= now
   claim side.is_close(block.cell_bound(side, slot), tick, now)
 
   if exact is some(held) { stamps.error_is_small(held, block.reference) }
@@ -53,8 +53,8 @@ proof fn holds_its_bound(block: Block, side: Side, slot: Slot) {
 // A later block that allows for a cell's exact tick allows for its rounded bound too.
 proof fn rounding_adds_nothing(block: Block, side: Side, slot: Slot, exact: Tick?, upper: Block) {
   require block.holds(slot, exact), block.reference <= upper.reference
-  claim side.covers(upper.cell_bound(side, slot), block.cell_bound(side, slot))
-    == side.covers(upper.cell_bound(side, slot), exact)
+  claim side.allows(upper.cell_bound(side, slot), block.cell_bound(side, slot))
+    == side.allows(upper.cell_bound(side, slot), exact)
 
   if exact is some(tick) and upper.cells[slot] != blank {
     spec theirs = upper.cells[slot]
@@ -72,15 +72,16 @@ pub proof fn report_adds_no_more(
   tick: Tick,
   upper: Block,
 ) {
-  require block.follows(side, was, slots, tick)
-  claim upper.includes(side, block) == (upper.includes(side, was) and upper.has(side, slots, tick))
+  require block.is_after_write(side, was, slots, tick)
+  claim upper.includes(side, block)
+    == (upper.includes(side, was) and upper.includes_report(side, slots, tick))
 
   prove every slot in 0..cell_count {
     if upper.reference >= block.reference {
       bound = upper.cell_bound(side, slot)
-      side.covers(bound, block.cell_bound(side, slot))
-        == (side.covers(bound, was.cell_bound(side, slot))
-          and (not slots.has(slot) or side.covers(bound, tick)))
+      side.allows(bound, block.cell_bound(side, slot))
+        == (side.allows(bound, was.cell_bound(side, slot))
+          and (not slots.has(slot) or side.allows(bound, tick)))
     }
   } by {
     spec ours = was.cell_bound(side, slot)
@@ -97,9 +98,9 @@ pub proof fn merge_adds_no_more(side: Side, a: Block, b: Block, merged: Block, u
   prove every slot in 0..cell_count {
     if upper.reference >= merged.reference {
       bound = upper.cell_bound(side, slot)
-      side.covers(bound, merged.cell_bound(side, slot))
-        == (side.covers(bound, a.cell_bound(side, slot))
-          and side.covers(bound, b.cell_bound(side, slot)))
+      side.allows(bound, merged.cell_bound(side, slot))
+        == (side.allows(bound, a.cell_bound(side, slot))
+          and side.allows(bound, b.cell_bound(side, slot)))
     }
   } by {
     holds_its_bound(a, side, slot)
@@ -128,7 +129,7 @@ pub proof fn equal_if_each_includes(side: Side, a: Block, b: Block) {
 proof fn cell_by_stamp(block: Block, side: Side, slot: Slot, tick: Tick) {
   spec cell = block.cells[slot]
   spec stamp = stamps.pack(min(tick, block.reference), block.reference)
-  claim side.covers(block.cell_bound(side, slot), tick) == match side {
+  claim side.allows(block.cell_bound(side, slot), tick) == match side {
     :first => stamp <= cell < blank
     :last => tick <= block.reference and cell <= stamp
   }
@@ -146,7 +147,7 @@ proof fn cells_by_stamp(block: Block, side: Side, tick: Tick) {
     }
   } by {
     prove every slot in 0..cell_count {
-      side.covers(block.cell_bound(side, slot), tick) == match side {
+      side.allows(block.cell_bound(side, slot), tick) == match side {
         :first => stamp <= block.cells[slot] < blank
         :last => tick <= block.reference and block.cells[slot] <= stamp
       }
@@ -184,7 +185,7 @@ proof fn larger_factors(a: Int, b: Int, c: Int, d: Int, p: Int, q: Int, r: Int, 
 // A key whose bound allows for a tick is in one of the places that are counted.
 pub proof fn key_is_counted(block: Block, side: Side, slots: Slots, tick: Tick) {
   require every lane in 0..4 { 15 * lane <= slots[lane] < 15 * lane + 15 }
-  require side.covers(block.bound(side, slots), tick)
+  require side.allows(block.bound(side, slots), tick)
   claim block.places_allowing(side, tick) >= 1
 
   prove every lane: Lane { block.cells_allowing(side, tick, lane) >= 1 } by {

@@ -55,7 +55,7 @@ pub spec fn is_newest(tick: Tick?, reports: [Report]) -> Bool {
 // Returns the furthest tick that was reported to a cell, if any was.
 pub spec fn Layout.furthest(self, side: Side, reports: [Report], index: Int, slot: Int) -> Tick? {
   claim every report in reports {
-    if @has_cell(report.key, index, slot) { side.covers(result, ticks.containing(report.at)) }
+    if @has_cell(report.key, index, slot) { side.allows(result, ticks.containing(report.at)) }
   }
 
   claim result is none or any report in reports {

@@ -45,10 +45,10 @@ proof fn rounding_keeps_order(ours: Int, a: Int, n: Int, theirs: Int, b: Int, m:
 
 proof fn no_place_no_key(table: Table, tick: Tick) {
   require table.places_allowing(tick) <= 0
-  claim every key: [u8] { not table.side.covers(table.bound(key), tick) } by {
+  claim every key: [u8] { not table.side.allows(table.bound(key), tick) } by {
     spec hash = hash_of(key, table.seed)
     spec home = table.blocks[index_of(hash, table.blocks.size)]
-    if table.side.covers(table.bound(key), tick) {
+    if table.side.allows(table.bound(key), tick) {
       block.key_is_counted(home, table.side, slots_of(hash), tick)
     }
   }

@@ -51,7 +51,7 @@ proof fn blocks_of_a_key(hash: u64, n: Size, m: Size) {
 
 pub proof fn including_is_safe(table: Table, other: Table) {
   require table.includes(other)
-  claim every key: [u8] { table.side.covers(table.bound(key), other.bound(key)) } by {
+  claim every key: [u8] { table.side.allows(table.bound(key), other.bound(key)) } by {
     spec hash = hash_of(key, table.seed)
     blocks_of_a_key(hash, table.blocks.size, other.blocks.size)
     prove table.blocks[index_of(hash, table.blocks.size)].includes(
@@ -188,11 +188,11 @@ proof fn merging_absorbs(table: Table, was: Table, other: Table) {
 }
 
 proof fn reporting_adds(table: Table, was: Table, hash: u64, tick: Tick) {
-  require table.follows(was, hash, tick)
+  require table.is_after_write(was, hash, tick)
   claim table.includes(was)
   claim every upper: Table {
     if upper.divides(table) {
-      upper.includes(table) == (upper.includes(was) and upper.has_hash(hash, tick))
+      upper.includes(table) == (upper.includes(was) and upper.includes_hash(hash, tick))
     }
   } by {
     reporting_adds_no_more(table, was, hash, tick, upper)
@@ -203,8 +203,8 @@ proof fn reporting_adds(table: Table, was: Table, hash: u64, tick: Tick) {
 }
 
 proof fn reporting_adds_no_more(table: Table, was: Table, hash: u64, tick: Tick, upper: Table) {
-  require table.follows(was, hash, tick), upper.divides(table)
-  claim upper.includes(table) == (upper.includes(was) and upper.has_hash(hash, tick))
+  require table.is_after_write(was, hash, tick), upper.divides(table)
+  claim upper.includes(table) == (upper.includes(was) and upper.includes_hash(hash, tick))
 
   // Just one of upper's blocks overlaps the one that changed, and it's the key's own.
   spec n = upper.blocks.size

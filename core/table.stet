@@ -1,4 +1,16 @@
 // The table behind both LastSeen and FirstSeen. It hashes each key to a few cells of one block.
+//
+// The claims here and in block.stet compare things in three ways, from the loosest to the tightest:
+//
+// - `allows` is about answers. A bound allows a tick if a report could have been made then.
+// - `includes` is about contents. A table includes another, or a report, if taking that in would
+//   change nothing. It then allows all that the other does, by the lemma `including_is_safe`.
+// - `holds` is about history. A table holds a list of reports if it's exactly what model.stet makes
+//   of them. This shows that times don't creep, but it needn't survive a resize or a shift.
+//
+// Five more terms use those to say what one kind of change leaves. A table's `is_merge_of`,
+// `is_copy_of` and `is_after_reports` say that it includes what went into it, and nothing more.
+// `is_after_write` and `is_shift_of` say what each of its cells holds.
 
 part table_proofs, size_proofs, share_proofs, shift_proofs
 
@@ -72,7 +84,7 @@ pub fn Table.report(edit self, key: [u8], at: Moment) {
     one_more(old self, self, earlier, Report { key, at })
   }
 
-  claim @adds(old self, [Report { key, at }])
+  claim @is_after_reports(old self, [Report { key, at }])
 
   @report_hash(hash_of(key, @seed), at)
 }
@@ -83,11 +95,11 @@ pub fn Table.report_all(edit self, reports: [Report]) {
     if (old self).holds(earlier) { @holds(earlier + reports) }
   }
 
-  claim @adds(old self, reports)
+  claim @is_after_reports(old self, reports)
 
   hashes = reports.map(report => hash_of(report.key, @seed))
   for i, report in reports {
-    invariant @adds(old self, reports[..i])
+    invariant @is_after_reports(old self, reports[..i])
 
     // So far, it's the table that these reports would give one at a time.
     invariant every earlier: [Report] {
@@ -107,12 +119,12 @@ pub fn Table.report_all(edit self, reports: [Report]) {
 }
 
 fn Table.report_hash(edit self, hash: u64, at: Moment) {
-  claim @side.covers(@bound_of_hash(hash), ticks.containing(at))
-  claim @follows(old self, hash, ticks.containing(at))
+  claim @side.allows(@bound_of_hash(hash), ticks.containing(at))
+  claim @is_after_write(old self, hash, ticks.containing(at))
   claim @includes(old self) and every upper: Table {
     if upper.divides(self) {
       upper.includes(self)
-        == (upper.includes(old self) and upper.has_hash(hash, ticks.containing(at)))
+        == (upper.includes(old self) and upper.includes_hash(hash, ticks.containing(at)))
     }
   } by {
     reporting_adds(self, old self, hash, ticks.containing(at))
@@ -221,7 +233,7 @@ pub fn Table.newest(self) -> Tick? {
   claim every reports: [Report] {
     if @holds(reports) { model.is_newest(result, reports) }
   } by {
-    references_cover_reports(self, reports)
+    references_bound_reports(self, reports)
   }
 
   claim every block in @blocks { block.reference <= (result else 0) }
@@ -247,7 +259,7 @@ pub fn Table.hidden_share(self, tick: Tick) -> Share {
     < 1_000_000 * @places_allowing(tick)
     <= result * @place_total()
   claim if result == 0 {
-    every key: [u8] { not @side.covers(@bound(key), tick) }
+    every key: [u8] { not @side.allows(@bound(key), tick) }
   } by {
     no_place_no_key(self, tick)
   }
@@ -288,7 +300,15 @@ fn slots_of(hash: u64) -> Slots {
 
 // Whether a key's cells allow for a report at a moment.
 pub spec fn Table.allows(self, key: [u8], at: Moment) -> Bool {
-  @side.covers(@bound(key), ticks.containing(at))
+  @side.allows(@bound(key), ticks.containing(at))
+}
+
+// How many places a key can have.
+spec fn Table.place_total(self) -> Int { @blocks.size * 15 * 15 * 15 * 15 }
+
+// How many of those allow for a tick.
+spec fn Table.places_allowing(self, tick: Tick) -> Int {
+  @blocks.sum(each => each.places_allowing(@side, tick))
 }
 
 // Whether merging another table into this one would add nothing. Their sizes may differ.
@@ -307,13 +327,13 @@ pub spec fn Table.includes(self, other: Table) -> Bool {
 }
 
 // Whether making a report to this table would add nothing.
-pub spec fn Table.has(self, report: Report) -> Bool {
-  @has_hash(hash_of(report.key, @seed), ticks.containing(report.at))
+pub spec fn Table.includes_report(self, report: Report) -> Bool {
+  @includes_hash(hash_of(report.key, @seed), ticks.containing(report.at))
 }
 
-spec fn Table.has_hash(self, hash: u64, tick: Tick) -> Bool {
+spec fn Table.includes_hash(self, hash: u64, tick: Tick) -> Bool {
   opaque
-  @blocks[index_of(hash, @blocks.size)].has(@side, slots_of(hash), tick)
+  @blocks[index_of(hash, @blocks.size)].includes_report(@side, slots_of(hash), tick)
 }
 
 // Whether another table's size is a whole multiple of this one's.
@@ -339,34 +359,13 @@ pub spec fn Table.is_copy_of(self, other: Table) -> Bool {
 }
 
 // Whether a table is an earlier one with some reports added, and in the same sense, nothing more.
-pub spec fn Table.adds(self, was: Table, reports: [Report]) -> Bool {
+pub spec fn Table.is_after_reports(self, was: Table, reports: [Report]) -> Bool {
   @blocks.size == was.blocks.size and @includes(was) and every upper: Table {
     if upper.divides(self) {
       upper.includes(self)
-        == (upper.includes(was) and every report in reports { upper.has(report) })
+        == (upper.includes(was) and every report in reports { upper.includes_report(report) })
     }
   }
-}
-
-// Whether each block is a shift of an earlier table's.
-pub spec fn Table.is_shift_of(self, was: Table, steps: Steps) -> Bool {
-  opaque
-  @side == was.side
-    and @layout() == was.layout()
-    and every index, block in @blocks { block.is_shift_of(@side, was.blocks[index], steps) }
-}
-
-// Returns the tick of the newest report in a key's block, or 0 if it has none.
-pub spec fn Table.reference_of(self, key: [u8]) -> Tick {
-  @blocks[index_of(hash_of(key, @seed), @blocks.size)].reference
-}
-
-// How many places a key can have.
-spec fn Table.place_total(self) -> Int { @blocks.size * 15 * 15 * 15 * 15 }
-
-// How many of those allow for a tick.
-spec fn Table.places_allowing(self, tick: Tick) -> Int {
-  @blocks.sum(each => each.places_allowing(@side, tick))
 }
 
 pub spec fn Table.layout(self) -> Layout { Layout { seed: @seed, block_count: @blocks.size } }
@@ -383,13 +382,26 @@ pub spec fn Table.holds(self, reports: [Report]) -> Bool {
 }
 
 // Whether a table is an earlier one with a tick written to a hash's cells, and no other change.
-spec fn Table.follows(self, was: Table, hash: u64, tick: Tick) -> Bool {
+spec fn Table.is_after_write(self, was: Table, hash: u64, tick: Tick) -> Bool {
   opaque
   @side == was.side and @layout() == was.layout() and every index, block in @blocks {
     if index == index_of(hash, @blocks.size) {
-      block.follows(@side, was.blocks[index], slots_of(hash), tick)
+      block.is_after_write(@side, was.blocks[index], slots_of(hash), tick)
     } else {
       block == was.blocks[index]
     }
   }
+}
+
+// Whether each block is a shift of an earlier table's.
+pub spec fn Table.is_shift_of(self, was: Table, steps: Steps) -> Bool {
+  opaque
+  @side == was.side
+    and @layout() == was.layout()
+    and every index, block in @blocks { block.is_shift_of(@side, was.blocks[index], steps) }
+}
+
+// Returns the tick of the newest report in a key's block, or 0 if it has none.
+pub spec fn Table.reference_of(self, key: [u8]) -> Tick {
+  @blocks[index_of(hash_of(key, @seed), @blocks.size)].reference
 }

@@ -18,7 +18,7 @@ proof fn placed_as_modeled(table: Table, key: [u8]) {
 // Writing a report's cells gives the table that the model has with that report added.
 proof fn one_more(was: Table, table: Table, earlier: [Report], report: Report) {
   require was.holds(earlier)
-  require table.follows(was, hash_of(report.key, was.seed), ticks.containing(report.at))
+  require table.is_after_write(was, hash_of(report.key, was.seed), ticks.containing(report.at))
   claim table.holds(earlier + [report])
 
   placed_as_modeled(was, report.key)
@@ -42,7 +42,7 @@ proof fn both_merged(a: Table, b: Table, merged: Table, ours: [Report], theirs: 
 }
 
 // Every report is in some block, whose reference is no earlier.
-proof fn references_cover_reports(table: Table, reports: [Report]) {
+proof fn references_bound_reports(table: Table, reports: [Report]) {
   require table.holds(reports)
   claim every report in reports {
     index = index_of(hash_of(report.key, table.seed), table.blocks.size)
@@ -81,11 +81,11 @@ pub proof fn bound_is_close(table: Table, reports: [Report], key: [u8], at: Mome
 
   // One of the key's cells has nothing past the tick, and any such cell makes the bound close.
   prove any slot in slots {
-    table.side.covers(tick, layout.furthest(table.side, reports, index, slot))
+    table.side.allows(tick, layout.furthest(table.side, reports, index, slot))
   }
 
   prove every slot in slots {
-    if table.side.covers(tick, layout.furthest(table.side, reports, index, slot)) {
+    if table.side.allows(tick, layout.furthest(table.side, reports, index, slot)) {
       table.side.is_close(table.bound(key), tick, today)
     }
   } by {
