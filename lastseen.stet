@@ -14,7 +14,7 @@ must not panic
 import ./core/model
 import ./core/saved
 import ./core/table { Table }
-import ./core/ticks
+import ./core/ticks { is_whole_steps }
 
 // How much memory a table may use. It's rounded down to a multiple of 64, which is the least.
 pub type ByteCount = table.ByteCount
@@ -180,11 +180,8 @@ pub fn LastSeen.resized(self, size_in_bytes: ByteCount) -> LastSeen {
 // moves too, unless it's the earliest moment, so use `shift_reports` if that was right. It fails,
 // and changes nothing, unless the offset is a whole number of five-minute steps.
 pub fn LastSeen.shift(edit self, offset: Duration) fails UnevenOffset {
-  claim succeeds == (offset.micros() % 300_000_000 == 0)
-  claim if fails or offset == 0us { identical(self, old self) }
-  claim @size_in_bytes() == old @size_in_bytes() and @seed() == old @seed()
+  claim @is_after_shift(old self, offset, succeeds)
   claim if succeeds { @start() == moved_start(old @start(), offset) }
-  claim if succeeds { is_moved_newest(@newest(), old @newest(), offset) }
 
   claim if succeeds {
     every key: [u8], at: Moment {
@@ -209,11 +206,8 @@ pub fn LastSeen.shift(edit self, offset: Duration) fails UnevenOffset {
 // Does what `shift` does to the reports, and leaves the start exactly as it is. It's for a table
 // whose start came from a right clock.
 pub fn LastSeen.shift_reports(edit self, offset: Duration) fails UnevenOffset {
-  claim succeeds == (offset.micros() % 300_000_000 == 0)
-  claim if fails or offset == 0us { identical(self, old self) }
-  claim @size_in_bytes() == old @size_in_bytes() and @seed() == old @seed()
+  claim @is_after_shift(old self, offset, succeeds)
   claim @start() == old @start()
-  claim if succeeds { is_moved_newest(@newest(), old @newest(), offset) }
 
   claim never allocates
 
@@ -402,7 +396,7 @@ pub fn FirstSeen.resized(self, size_in_bytes: ByteCount) -> FirstSeen {
 // much later, or earlier for a negative offset, and old ones may be rounded once more. It fails,
 // and changes nothing, unless the offset is a whole number of five-minute steps.
 pub fn FirstSeen.shift(edit self, offset: Duration) fails UnevenOffset {
-  claim succeeds == (offset.micros() % 300_000_000 == 0)
+  claim succeeds == is_whole_steps(offset)
   claim if fails or offset == 0us { identical(self, old self) }
   claim @size_in_bytes() == old @size_in_bytes() and @seed() == old @seed()
   claim if succeeds { is_moved_newest(@newest(), old @newest(), offset) }

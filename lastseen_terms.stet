@@ -34,6 +34,23 @@ pub spec fn LastSeen.hides(self, reports: [Report], key: [u8], at: Moment) -> Bo
   @table.layout().is_hidden(:last, reports, key, at)
 }
 
+// Whether a call has kept the promises that `shift` and `shift_reports` share. It succeeds just if
+// the offset is a whole number of steps, and then moves the newest time. If it fails, or the offset
+// is zero, nothing changes.
+pub spec fn LastSeen.is_after_shift(
+  self,
+  was: LastSeen,
+  offset: Duration,
+  succeeded: Bool,
+) -> Bool {
+  if succeeded != is_whole_steps(offset) { return false }
+  if not succeeded { return identical(self, was) }
+  @size_in_bytes() == was.size_in_bytes()
+    and @seed() == was.seed()
+    and is_moved_newest(@newest(), was.newest(), offset)
+    and (offset != 0us or identical(self, was))
+}
+
 // Whether a key's last time is an earlier table's, moved by an offset and rounded once at most.
 pub spec fn LastSeen.has_moved(self, was: LastSeen, key: [u8], offset: Duration) -> Bool {
   before = was.latest(key) else return @latest(key) is none

@@ -6,6 +6,7 @@ part proved_sizes
 import ./core/model { same_reports }
 import ./core/overlap
 import ./core/table
+import ./core/ticks { is_whole_steps }
 import ./lastseen { ByteCount, FirstSeen, LastSeen, Report, earliest_moment, moved_start }
 
 // Everything that can change a table.
@@ -65,7 +66,7 @@ spec fn time_after<T>(at: Moment, steps: [Step<T>]) -> Moment {
 
 // Returns how far a step moves times, which is not at all unless it's a shift that succeeds.
 spec fn offset_of<T>(step: Step<T>) -> Duration {
-  if step is :shift(shift) and shift.offset % 5m == 0us { shift.offset } else { 0us }
+  if step is :shift(shift) and is_whole_steps(shift.offset) { shift.offset } else { 0us }
 }
 
 // A table can't know what was seen before it began. So whatever it holds and whatever happens to
@@ -132,7 +133,7 @@ spec fn size_after(size: Int, steps: [Step<LastSeen>]) -> Int {
 
 // The two ways to shift a LastSeen differ only in its start.
 pub fn shifts_differ_only_in_start(seen: LastSeen, offset: Duration) -> (LastSeen, LastSeen) {
-  proved require offset % 5m == 0us
+  proved require is_whole_steps(offset)
   claim succeeds and result.0.table == result.1.table
 
   var moved = seen, kept = seen

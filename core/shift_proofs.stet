@@ -20,7 +20,7 @@ pub proof fn bound_shifts(table: Table, was: Table, steps: Steps, key: [u8]) {
 }
 
 pub proof fn shifting_is_safe(table: Table, was: Table, offset: Duration, key: [u8], at: Moment) {
-  require offset % 5m == 0us, table.is_shift_of(was, offset / 5m), was.allows(key, at)
+  require ticks.is_whole_steps(offset), table.is_shift_of(was, offset / 5m), was.allows(key, at)
   claim table.allows(key, at + offset)
 
   bound_shifts(table, was, offset / 5m, key)

@@ -32,7 +32,7 @@ pub fn end_of(tick: Tick) -> Moment { Moment.epoch() + (since_epoch(tick) + tick
 
 // Returns how many ticks an offset is, or none if that isn't a whole number.
 pub fn steps_in(offset: Duration) -> Steps? {
-  claim (result is not none) == (offset.micros() % 300_000_000 == 0)
+  claim (result is not none) == is_whole_steps(offset)
   claim if result is some(steps) { steps * 300_000_000 == offset.micros() }
 
   if offset % tick_length == 0us { offset / tick_length } else { none }
@@ -46,6 +46,10 @@ pub inline fn shifted(tick: Tick, steps: Steps) -> Tick {
 }
 
 fn since_epoch(tick: Tick) -> Duration { tick_length * (Int(tick) - epoch_tick) }
+
+// Whether an offset is a whole number of five-minute steps. It doesn't use `tick_length`, so that a
+// slip there fails a proof.
+pub spec fn is_whole_steps(offset: Duration) -> Bool { offset.micros() % 300_000_000 == 0 }
 
 // Returns the later of two ticks, if there is one.
 pub spec fn later(a: Tick?, b: Tick?) -> Tick? {
