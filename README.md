@@ -511,8 +511,7 @@ as a table with any times in it, though later reports to that table are still sa
 on the claims of Stet's own libraries for hashing and saving, and they're about one version of this
 package.
 
-The claims are in lastseen.stet, and proved.stet and proved_sizes.stet join them up over a table's
-life.
+The claims are in lastseen.stet, and proved.stet and promises/ join them up over a table's life.
 
 ## What's only tested
 - How many keys are hidden, in both tables, with short keys and with long paths that have a common
