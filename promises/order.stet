@@ -6,11 +6,14 @@ part of proved
 // and with any repeats.
 pub fn last_ignores_order_of_events(
   seen: LastSeen,
-  ours: [Step<LastSeen>],
-  theirs: [Step<LastSeen>],
+  ours: [LastEvent],
+  theirs: [LastEvent],
 ) -> Bool {
-  proved require every step in ours { not (step is :resize(_) | :shift(_)) and theirs.has(step) }
-  proved require every step in theirs { ours.has(step) }
+  proved require every event in ours {
+    event is not :resize(_) and not event.is_shift() and theirs.has(event)
+  }
+
+  proved require every event in theirs { ours.has(event) }
   claim result
 
   a = last_after(seen, ours)
@@ -20,36 +23,29 @@ pub fn last_ignores_order_of_events(
   a == b
 }
 
-fn last_after(was: LastSeen, steps: [Step<LastSeen>]) -> LastSeen {
-  proved require every step in steps { not (step is :resize(_) | :shift(_)) }
-  claim last_is_after(result, was, steps)
+fn last_after(was: LastSeen, events: [LastEvent]) -> LastSeen {
+  proved require every event in events { event is not :resize(_) and not event.is_shift() }
+  claim last_is_after(result, was, events)
 
   var seen = was
-  for i, step in steps {
-    invariant last_is_after(seen, was, steps[..i])
+  for i, event in events {
+    invariant last_is_after(seen, was, events[..i])
 
-    match step {
-      :report(other) => seen.report(other.key, other.at)
-      :report_all(others) => seen.report_all(others)
-      :merge(other) => seen.merge(other) catch _ {}
-      :merge_any_size(other) => seen.merge_any_size(other) catch _ {}
-      :resize(size) => seen = seen.resized(size)
-      :shift(_) => never
-      :save_and_load => seen = LastSeen.from_bytes(seen.to_bytes()) catch _ { never }
-    }
+    event.apply_to(edit seen) catch _ {}
   }
 
   seen
 }
 
-// Whether a table is the least of its size that includes an earlier one and some steps.
-spec fn last_is_after(seen: LastSeen, was: LastSeen, steps: [Step<LastSeen>]) -> Bool {
+// Whether a table is the least of its size that includes an earlier one and some events.
+spec fn last_is_after(seen: LastSeen, was: LastSeen, events: [LastEvent]) -> Bool {
   seen.size_in_bytes() == was.size_in_bytes()
     and seen.seed() == was.seed()
     and every upper: LastSeen {
       if upper.size_in_bytes() == was.size_in_bytes() {
         last_includes(upper, seen)
-          == (last_includes(upper, was) and every step in steps { last_has(upper, step) })
+          == (last_includes(upper, was)
+            and every event in events { last_includes_event(upper, event) })
       }
     }
 }
@@ -58,9 +54,9 @@ spec fn last_includes(seen: LastSeen, other: LastSeen) -> Bool {
   seen.table.includes(other.table) and seen.start() >= other.start()
 }
 
-// Whether a step would change nothing.
-spec fn last_has(seen: LastSeen, step: Step<LastSeen>) -> Bool {
-  match step {
+// Whether an event would change nothing.
+spec fn last_includes_event(seen: LastSeen, event: LastEvent) -> Bool {
+  match event {
     :report(other) => seen.table.includes_report(other)
     :report_all(others) => every other in others { seen.table.includes_report(other) }
     :merge(other) => last_includes(seen, other)
@@ -74,11 +70,14 @@ spec fn last_has(seen: LastSeen, step: Step<LastSeen>) -> Bool {
 // The same is true of first times.
 pub fn first_ignores_order_of_events(
   seen: FirstSeen,
-  ours: [Step<FirstSeen>],
-  theirs: [Step<FirstSeen>],
+  ours: [FirstEvent],
+  theirs: [FirstEvent],
 ) -> Bool {
-  proved require every step in ours { not (step is :resize(_) | :shift(_)) and theirs.has(step) }
-  proved require every step in theirs { ours.has(step) }
+  proved require every event in ours {
+    event is not :resize(_) and not event.is_shift() and theirs.has(event)
+  }
+
+  proved require every event in theirs { ours.has(event) }
   claim result
 
   a = first_after(seen, ours)
@@ -88,35 +87,28 @@ pub fn first_ignores_order_of_events(
   a == b
 }
 
-fn first_after(was: FirstSeen, steps: [Step<FirstSeen>]) -> FirstSeen {
-  proved require every step in steps { not (step is :resize(_) | :shift(_)) }
-  claim first_is_after(result, was, steps)
+fn first_after(was: FirstSeen, events: [FirstEvent]) -> FirstSeen {
+  proved require every event in events { event is not :resize(_) and not event.is_shift() }
+  claim first_is_after(result, was, events)
 
   var seen = was
-  for i, step in steps {
-    invariant first_is_after(seen, was, steps[..i])
+  for i, event in events {
+    invariant first_is_after(seen, was, events[..i])
 
-    match step {
-      :report(other) => seen.report(other.key, other.at)
-      :report_all(others) => seen.report_all(others)
-      :merge(other) => seen.merge(other) catch _ {}
-      :merge_any_size(other) => seen.merge_any_size(other) catch _ {}
-      :resize(size) => seen = seen.resized(size)
-      :shift(_) => never
-      :save_and_load => seen = FirstSeen.from_bytes(seen.to_bytes()) catch _ { never }
-    }
+    event.apply_to(edit seen) catch _ {}
   }
 
   seen
 }
 
-spec fn first_is_after(seen: FirstSeen, was: FirstSeen, steps: [Step<FirstSeen>]) -> Bool {
+spec fn first_is_after(seen: FirstSeen, was: FirstSeen, events: [FirstEvent]) -> Bool {
   seen.size_in_bytes() == was.size_in_bytes()
     and seen.seed() == was.seed()
     and every upper: FirstSeen {
       if upper.size_in_bytes() == was.size_in_bytes() {
         first_includes(upper, seen)
-          == (first_includes(upper, was) and every step in steps { first_has(upper, step) })
+          == (first_includes(upper, was)
+            and every event in events { first_includes_event(upper, event) })
       }
     }
 }
@@ -125,8 +117,8 @@ spec fn first_includes(seen: FirstSeen, other: FirstSeen) -> Bool {
   seen.table.includes(other.table)
 }
 
-spec fn first_has(seen: FirstSeen, step: Step<FirstSeen>) -> Bool {
-  match step {
+spec fn first_includes_event(seen: FirstSeen, event: FirstEvent) -> Bool {
+  match event {
     :report(other) => seen.table.includes_report(other)
     :report_all(others) => every other in others { seen.table.includes_report(other) }
     :merge(other) => first_includes(seen, other)

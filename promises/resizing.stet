@@ -1,4 +1,4 @@
-// Two ways to reach a table of one size give the same table.
+// What a copy at another size is. Each law makes one table in two ways, and compares the results.
 
 part of proved
 
@@ -82,7 +82,7 @@ pub fn first_resizes_by_a_multiple(seen: FirstSeen, multiple: ByteCount, size: B
   direct == indirect
 }
 
-// One table goes through any steps but shifts, at sizes that are all multiples of `size`. Another
+// One table goes through any events but shifts, at sizes that are all multiples of `size`. Another
 // has that size all along, and so have the tables that it merges. Shrinking the first gives the
 // second. A shift rounds by each block's own newest time, which depends on the size.
 pub fn last_shrinks_back(
@@ -90,41 +90,26 @@ pub fn last_shrinks_back(
   first_size: ByteCount,
   start: Moment,
   seed: u64,
-  steps: [Step<LastSeen>],
+  events: [LastEvent],
 ) -> Bool {
   proved require overlap.divides(size / 64, first_size / 64)
-  proved require every step in steps {
-    step is not :shift(_) and if step is :resize(next) { overlap.divides(size / 64, next / 64) }
+  proved require every event in events {
+    not event.is_shift() and if event is :resize(next) { overlap.divides(size / 64, next / 64) }
   }
 
   claim succeeds and result
 
   var seen = LastSeen.new(first_size, start, seed), small = LastSeen.new(size, start, seed)
-  for step in steps {
+  for event in events {
     invariant small.size_in_bytes() == size / 64 * 64 and small.table.divides(seen.table)
     invariant small.seed() == seed and seen.seed() == seed and small.start() == seen.start()
     invariant is_shrunk_from(small.table, seen.table)
 
-    match step {
-      :report(other) => {
-        seen.report(other.key, other.at)
-        small.report(other.key, other.at)
-      }
-      :report_all(others) => {
-        seen.report_all(others)
-        small.report_all(others)
-      }
-      :merge(other) => {
-        seen.merge(other) catch _ { continue }
-        small.merge(other.resized(size))
-      }
-      :merge_any_size(other) => {
-        seen.merge_any_size(other) catch _ { continue }
-        small.merge(other.resized(size))
-      }
-      :resize(next) => seen = seen.resized(next)
-      :shift(_) => never
-      :save_and_load => seen = LastSeen.from_bytes(seen.to_bytes())
+    event.apply_to(edit seen) catch _ { continue }
+    if event is :merge(other) | :merge_any_size(other) {
+      small.merge(other.resized(size))
+    } else if event is :report(_) | :report_all(_) {
+      event.apply_to(edit small)
     }
   }
 
@@ -140,41 +125,26 @@ pub fn first_shrinks_back(
   size: ByteCount,
   first_size: ByteCount,
   seed: u64,
-  steps: [Step<FirstSeen>],
+  events: [FirstEvent],
 ) -> Bool {
   proved require overlap.divides(size / 64, first_size / 64)
-  proved require every step in steps {
-    step is not :shift(_) and if step is :resize(next) { overlap.divides(size / 64, next / 64) }
+  proved require every event in events {
+    not event.is_shift() and if event is :resize(next) { overlap.divides(size / 64, next / 64) }
   }
 
   claim succeeds and result
 
   var seen = FirstSeen.new(first_size, seed), small = FirstSeen.new(size, seed)
-  for step in steps {
+  for event in events {
     invariant small.size_in_bytes() == size / 64 * 64 and small.table.divides(seen.table)
     invariant small.seed() == seed and seen.seed() == seed
     invariant is_shrunk_from(small.table, seen.table)
 
-    match step {
-      :report(other) => {
-        seen.report(other.key, other.at)
-        small.report(other.key, other.at)
-      }
-      :report_all(others) => {
-        seen.report_all(others)
-        small.report_all(others)
-      }
-      :merge(other) => {
-        seen.merge(other) catch _ { continue }
-        small.merge(other.resized(size))
-      }
-      :merge_any_size(other) => {
-        seen.merge_any_size(other) catch _ { continue }
-        small.merge(other.resized(size))
-      }
-      :resize(next) => seen = seen.resized(next)
-      :shift(_) => never
-      :save_and_load => seen = FirstSeen.from_bytes(seen.to_bytes())
+    event.apply_to(edit seen) catch _ { continue }
+    if event is :merge(other) | :merge_any_size(other) {
+      small.merge(other.resized(size))
+    } else if event is :report(_) | :report_all(_) {
+      event.apply_to(edit small)
     }
   }
 
@@ -186,8 +156,8 @@ pub fn first_shrinks_back(
 }
 
 // Whether the same tables of the small one's size include it and the large one.
-spec fn is_shrunk_from(small: table.Table, large: table.Table) -> Bool {
-  every upper: table.Table {
+spec fn is_shrunk_from(small: Table, large: Table) -> Bool {
+  every upper: Table {
     if upper.layout().block_count == small.layout().block_count {
       upper.includes(small) == upper.includes(large)
     }

@@ -5,32 +5,24 @@ part of proved
 // Whatever the table held before and whatever happens to it afterward, the key's last time is never
 // earlier than a report, and the key is never called idle since that report or any earlier moment.
 // The report counts as made at the time that any shifts have moved it to.
-pub fn last_is_never_early(edit seen: LastSeen, key: [u8], at: Moment, steps: [Step<LastSeen>]) {
-  claim seen.latest(key) is some(latest) and latest >= time_after(at, steps)
+pub fn last_is_never_early(edit seen: LastSeen, key: [u8], at: Moment, events: [LastEvent]) {
+  spec offsets = events.map(event => event.offset())
+  claim seen.latest(key) is some(latest) and latest >= time_after(at, offsets)
   claim every since: Moment {
-    if seen.is_idle_since(key, since) { time_after(at, steps) < since }
+    if seen.is_idle_since(key, since) { time_after(at, offsets) < since }
   }
 
   seen.report(key, at)
-  for i, step in steps {
+  for i, event in events {
     // The cells themselves allow for it, and not just the start, which may stop at an end of time.
-    invariant seen.table.allows(key, time_after(at, steps[..i]))
+    invariant seen.table.allows(key, time_after(at, offsets[..i]))
 
     spec was = seen.table
-    match step {
-      :report(other) => seen.report(other.key, other.at)
-      :report_all(others) => seen.report_all(others)
-      :merge(other) => seen.merge(other) catch _ {}
-      :merge_any_size(other) => seen.merge_any_size(other) catch _ {}
-      :resize(size) => seen = seen.resized(size)
-      :shift(shift) if shift.moves_start => seen.shift(shift.offset) catch _ {}
-      :shift(shift) => seen.shift_reports(shift.offset) catch _ {}
-      :save_and_load => seen = LastSeen.from_bytes(seen.to_bytes())
-    }
+    event.apply_to(edit seen) catch _ {}
 
-    prove seen.table.allows(key, time_after(at, steps[..i]) + offset_of(step)) by {
-      if offset_of(step) != 0us {
-        table.shifting_is_safe(seen.table, was, offset_of(step), key, time_after(at, steps[..i]))
+    prove seen.table.allows(key, time_after(at, offsets[..i]) + offsets[i]) by {
+      if offsets[i] != 0us {
+        table.shifting_is_safe(seen.table, was, offsets[i], key, time_after(at, offsets[..i]))
       } else if seen.table.includes(was) {
         table.including_is_safe(seen.table, was)
       }
@@ -39,96 +31,73 @@ pub fn last_is_never_early(edit seen: LastSeen, key: [u8], at: Moment, steps: [S
 }
 
 // A key's first time is never later than a report, whatever happens afterward.
-pub fn first_is_never_late(edit seen: FirstSeen, key: [u8], at: Moment, steps: [Step<FirstSeen>]) {
-  claim seen.earliest(key) is some(earliest) and earliest <= time_after(at, steps)
+pub fn first_is_never_late(edit seen: FirstSeen, key: [u8], at: Moment, events: [FirstEvent]) {
+  spec offsets = events.map(event => event.offset())
+  claim seen.earliest(key) is some(earliest) and earliest <= time_after(at, offsets)
 
   seen.report(key, at)
-  for i, step in steps {
-    invariant seen.allows(key, time_after(at, steps[..i]))
+  for i, event in events {
+    invariant seen.allows(key, time_after(at, offsets[..i]))
 
-    match step {
-      :report(other) => seen.report(other.key, other.at)
-      :report_all(others) => seen.report_all(others)
-      :merge(other) => seen.merge(other) catch _ {}
-      :merge_any_size(other) => seen.merge_any_size(other) catch _ {}
-      :resize(size) => seen = seen.resized(size)
-      :shift(shift) => seen.shift(shift.offset) catch _ {}
-      :save_and_load => seen = FirstSeen.from_bytes(seen.to_bytes())
-    }
+    event.apply_to(edit seen) catch _ {}
   }
 }
 
-// Returns the time that a report counts as made at, after the shifts among these steps.
-spec fn time_after<T>(at: Moment, steps: [Step<T>]) -> Moment {
-  last = steps.last() else return at
-  time_after(at, steps[..steps.size - 1]) + offset_of(last)
-}
-
-// Returns how far a step moves times, which is not at all unless it's a shift that succeeds.
-spec fn offset_of<T>(step: Step<T>) -> Duration {
-  if step is :shift(shift) and is_whole_steps(shift.offset) { shift.offset } else { 0us }
+// Returns the time that a report counts as made at, once it has been moved by each offset in turn.
+// That isn't just their sum, since it stops at an end of time.
+spec fn time_after(at: Moment, offsets: [Duration]) -> Moment {
+  last = offsets.last() else return at
+  time_after(at, offsets[..offsets.size - 1]) + last
 }
 
 // A table can't know what was seen before it began. So whatever it holds and whatever happens to
 // it, no key is called idle since before its start, or that of any table that was merged into it.
-// Each of those starts moves with the shifts that come after it, except those that leave the start.
-pub fn never_idle_before_start(edit seen: LastSeen, steps: [Step<LastSeen>]) {
+// Each of those starts moves with the calls of `shift` that come after it.
+pub fn never_idle_before_start(edit seen: LastSeen, events: [LastEvent]) {
   claim every key: [u8], since: Moment {
     if seen.is_idle_since(key, since) {
-      since >= start_after((old seen).start(), steps, 0) and merges_start_by(old seen, steps, since)
+      since >= start_after((old seen).start(), events, 0)
+        and merges_start_by(old seen, events, since)
     }
   }
 
-  for i, step in steps {
-    invariant seen.size_in_bytes() == size_after((old seen).size_in_bytes(), steps[..i])
+  for i, event in events {
+    invariant seen.size_in_bytes() == size_after((old seen).size_in_bytes(), events[..i])
       and seen.seed() == (old seen).seed()
 
     // Only a shift moves the start back, and it's no earlier than any that has been merged in.
-    invariant seen.start() >= start_after((old seen).start(), steps[..i], 0)
-      and merges_start_by(old seen, steps[..i], seen.start())
+    invariant seen.start() >= start_after((old seen).start(), events[..i], 0)
+      and merges_start_by(old seen, events[..i], seen.start())
 
-    match step {
-      :report(other) => seen.report(other.key, other.at)
-      :report_all(others) => seen.report_all(others)
-      :merge(other) => seen.merge(other) catch _ {}
-      :merge_any_size(other) => seen.merge_any_size(other) catch _ {}
-      :resize(size) => seen = seen.resized(size)
-      :shift(shift) if shift.moves_start => seen.shift(shift.offset) catch _ {}
-      :shift(shift) => seen.shift_reports(shift.offset) catch _ {}
-      :save_and_load => seen = LastSeen.from_bytes(seen.to_bytes())
-    }
+    event.apply_to(edit seen) catch _ {}
   }
 }
 
-// Whether each table that these steps can merge into `seen` starts at or before a moment.
-spec fn merges_start_by(seen: LastSeen, steps: [Step<LastSeen>], moment: Moment) -> Bool {
-  every i, step in steps {
-    match step {
-      :merge(other) => start_after(other.start(), steps, i + 1) <= moment
+// Whether each table that these events can merge into `seen` starts at or before a moment.
+spec fn merges_start_by(seen: LastSeen, events: [LastEvent], moment: Moment) -> Bool {
+  every i, event in events {
+    match event {
+      :merge(other) => start_after(other.start(), events, i + 1) <= moment
         or other.seed() != seen.seed()
-        or other.size_in_bytes() != size_after(seen.size_in_bytes(), steps[..i])
+        or other.size_in_bytes() != size_after(seen.size_in_bytes(), events[..i])
       :merge_any_size(other) =>
-        start_after(other.start(), steps, i + 1) <= moment or other.seed() != seen.seed()
+        start_after(other.start(), events, i + 1) <= moment or other.seed() != seen.seed()
       else => true
     }
   }
 }
 
-// Returns where a start is after the steps from one position on.
-spec fn start_after(start: Moment, steps: [Step<LastSeen>], from: Int) -> Moment {
-  if steps.size <= max(from, 0) { return start }
-  before = start_after(start, steps[..steps.size - 1], from)
-  last = steps[steps.size - 1]
-  if last is :shift(shift) and shift.moves_start {
-    moved_start(before, offset_of(last))
-  } else {
-    before
-  }
+// Returns where a start is after the events from one position on.
+spec fn start_after(start: Moment, events: [LastEvent], from: Int) -> Moment {
+  if events.size <= max(from, 0) { return start }
+  before = start_after(start, events[..events.size - 1], from)
+  last = events[events.size - 1]
+  if last is :shift(_) { moved_start(before, last.offset()) } else { before }
 }
 
-spec fn size_after(size: Int, steps: [Step<LastSeen>]) -> Int {
-  last = steps.last() else return size
-  if last is :resize(bytes) { bytes / 64 * 64 } else { size_after(size, steps[..steps.size - 1]) }
+spec fn size_after(size: Int, events: [LastEvent]) -> Int {
+  last = events.last() else return size
+  if last is :resize(bytes) { bytes / 64 * 64 } else { size_after(size, events[..events.size - 1]) }
 }
 
 // The two ways to shift a LastSeen differ only in its start.

@@ -19,8 +19,8 @@ pub proof fn keys_go_idle_at_one_size(
 }
 
 // A table that has been resized no longer `holds` its reports. But by `last_shrinks_back`, its copy
-// at 64 bytes does, and it's never looser than that copy. So its keys still go idle, and its newest
-// time is still right.
+// at 64 bytes does, if it hasn't been shifted. It's never looser than that copy, so its keys still
+// go idle, and its newest time is still right.
 pub proof fn keys_go_idle_after_resizing(
   seen: LastSeen,
   small: LastSeen,
