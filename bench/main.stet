@@ -3,9 +3,9 @@
 // new ones are found.
 
 import lastseen { FirstSeen, LastSeen, Report }
+import ./harness { key_of, start, timed }
 
 const day = 24h
-const start = Moment.from_seconds(1_609_459_200)  // The start of 2021
 const period = 5 * 365 * day
 
 // A tenth of the keys are seen after this, and each table has 8 bytes for each of those.
@@ -22,19 +22,11 @@ type KeyCount = Int where batch_size <= it and it % batch_size == 0
 // advances its block's reference.
 fn time_of(id: Int, count: KeyCount) -> Moment { start + period / count * id }
 
-fn key_of(id: Int) -> [u8; 8] { u64(id).le_bytes() }
-
-fn timed(label: Str, count: KeyCount, work: fn()) {
-  began = Clock.monotonic()
-  work()
-  taken = Clock.monotonic() - began
-  Console.print("{label}: {taken}, or {taken.micros() * 1000 / count} ns a key")
-}
+fn count_argument() -> KeyCount? { KeyCount.of(try harness.number_argument()) }
 
 fn main() -> u8 {
-  [argument] = Env.args() else return usage()
-  number = argument.to_int() else return usage()
-  count = KeyCount.of(number) else return usage()
+  count =
+    count_argument() else return harness.usage("the number of keys, as a multiple of {batch_size}")
 
   size = count / 10 * 8
   var last = LastSeen.new(size, start), first = FirstSeen.new(size)
@@ -95,9 +87,4 @@ fn main() -> u8 {
   // rounded back past it, and those days' keys hide others too.
   found_enough = found * 100 >= idle * 93 and found_new * 100 >= new * 85
   if unsafe == 0 and is_newest_right and found_enough and merged == last { 0 } else { 1 }
-}
-
-fn usage() -> u8 {
-  Log.line("give the number of keys, as a multiple of {batch_size}")
-  2
 }
