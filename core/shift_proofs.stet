@@ -4,6 +4,7 @@ part of table
 
 pub proof fn bound_shifts(table: Table, was: Table, steps: Steps, key: [u8]) {
   require table.is_shift_of(was, steps)
+  require key.size <= Size.max_items()  // For importers, as in `placed_as_modeled`
   claim if was.reference_of(key) == 0 {
     table.bound(key) == was.bound(key) and (was.bound(key) else 0) == 0
   } else {

@@ -5,6 +5,10 @@ part of table
 // The code puts a key where the model says that it goes.
 proof fn placed_as_modeled(table: Table, key: [u8]) {
   spec hash = hash_of(key, table.seed)
+
+  // Every real key meets this. Without it, an importer that relies on this lemma can't prove it.
+  require key.size <= Size.max_items()
+
   claim table.layout().block_of(key) == index_of(hash, table.blocks.size)
   claim every lane in 0..4 { table.layout().slot_of(key, lane) == slots_of(hash)[lane] }
   claim every index in 0..table.blocks.size {
