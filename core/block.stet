@@ -92,10 +92,6 @@ pub fn Block.merge(edit self, side: Side, other: Block) {
   if aligned.reference < @reference { aligned.advance(@reference) }
   spec advanced = self
   for slot in 0..cell_count {
-    invariant every done in 0..slot {
-      side.allows(@cell_bound(side, done), aligned.cell_bound(side, done))
-    }
-
     invariant every each: Slot {
       was = advanced.cells[each]
       @cells[each] == if each < slot { side.outer(was, aligned.cells[each]) } else { was }

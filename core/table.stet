@@ -109,7 +109,6 @@ pub fn Table.report_all(edit self, reports: [Report]) {
     spec was = self
     if hashes.get(i + lookahead) is some(hash) { @blocks.prefetch(index_of(hash, @blocks.size)) }
     @report_hash(hashes[i], report.at)
-    proof including_carries_over(self, was, old self)
     prove every earlier: [Report] {
       if (old self).holds(earlier) { @holds(earlier + reports[..i + 1]) }
     } by {
@@ -151,11 +150,7 @@ pub fn Table.merge(edit self, other: Table) fails Mismatch {
 
   if @blocks.size != other.blocks.size { fail :different_sizes }
   if @seed != other.seed { fail :different_seeds }
-  for index, block in other.blocks {
-    invariant every i in 0..index { @blocks[i].includes(@side, other.blocks[i]) }
-
-    @blocks[index].merge(@side, block)
-  }
+  for index, block in other.blocks { @blocks[index].merge(@side, block) }
 }
 
 pub fn Table.merge_any_size(edit self, other: Table) fails Mismatch {

@@ -81,7 +81,6 @@ pub proof fn bound_is_close(table: Table, reports: [Report], key: [u8], at: Mome
   spec tick = ticks.containing(at)
   spec today = ticks.containing(now)
   placed_as_modeled(table, key)
-  prove table.blocks[index].reference <= today
 
   // One of the key's cells has nothing past the tick, and any such cell makes the bound close.
   prove any slot in slots {

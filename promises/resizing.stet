@@ -24,8 +24,10 @@ pub fn last_resizes_before_or_after(ours: LastSeen, theirs: LastSeen, size: Byte
   merged.merge(theirs)
   resized_first.merge(theirs.resized(size))
   merged_first = merged.resized(size)
-  proof table.includes_itself(resized_first.table)
-  proof table.includes_itself(merged_first.table)
+
+  // Each includes both tables, and so all that the other was made from.
+  prove resized_first.table.includes(merged.table) by { table.includes_itself(resized_first.table) }
+  prove merged_first.table.includes(ours.table) and merged_first.table.includes(theirs.table)
   proof table.equal_if_each_includes(resized_first.table, merged_first.table)
   resized_first == merged_first
 }
@@ -64,8 +66,10 @@ pub fn first_resizes_before_or_after(ours: FirstSeen, theirs: FirstSeen, size: B
   merged.merge(theirs)
   resized_first.merge(theirs.resized(size))
   merged_first = merged.resized(size)
-  proof table.includes_itself(resized_first.table)
-  proof table.includes_itself(merged_first.table)
+
+  // Each includes both tables, and so all that the other was made from.
+  prove resized_first.table.includes(merged.table) by { table.includes_itself(resized_first.table) }
+  prove merged_first.table.includes(ours.table) and merged_first.table.includes(theirs.table)
   proof table.equal_if_each_includes(resized_first.table, merged_first.table)
   resized_first == merged_first
 }
@@ -115,7 +119,6 @@ pub fn last_shrinks_back(
 
   shrunk = seen.resized(size)
   proof table.includes_itself(small.table)
-  proof table.includes_itself(shrunk.table)
   proof table.equal_if_each_includes(shrunk.table, small.table)
   shrunk == small
 }
@@ -150,7 +153,6 @@ pub fn first_shrinks_back(
 
   shrunk = seen.resized(size)
   proof table.includes_itself(small.table)
-  proof table.includes_itself(shrunk.table)
   proof table.equal_if_each_includes(shrunk.table, small.table)
   shrunk == small
 }
